@@ -2,4 +2,71 @@
 
 pub module
 
-part comparisons
+part comparisons, ranking
+
+import ./fitting/links { Links }
+import ./fitting/matchups { Matchup, Merger }
+
+// The graph library takes 2^30 nodes or edges, and a comparison can add two of each.
+pub const max_comparisons = 1 << 29
+
+pub type Problem =
+  // The comparison at this index has the same item on both sides, which is usually a slip in the
+  // data.
+  | compared_with_itself(Int)
+  | too_many_comparisons
+
+Problem is Shown {
+  fn text(self) -> Text {
+    match self {
+      :compared_with_itself(index) =>
+        "the comparison at index {index} has the same item on both sides"
+      :too_many_comparisons => "there are more than {max_comparisons} comparisons"
+    }
+  }
+}
+
+// Ranks the items that the comparisons name, as far as the comparisons allow.
+pub fn fit<Item: Key + Copy + Owned>(comparisons: [Comparison<Item>]) -> Ranking<Item>
+    fails Problem {
+  claim if comparisons.any(c => c.first == c.second) { fails }
+  claim if succeeds {
+    every pool in result.pools {
+      every tier in pool.tiers {
+        every standing in tier.standings { is_exact(standing.tally, standing.item, comparisons) }
+      }
+    }
+  }
+
+  if comparisons.size > max_comparisons { fail :too_many_comparisons }
+  if comparisons.find_where(c => c.first == c.second) is some(at) { fail :compared_with_itself(at) }
+
+  entries = tallies(comparisons).entry_list()
+  var numbers = Map<Item, Size>()
+  for number, entry in entries { numbers[entry.key] = number }
+
+  var merger = Merger.new()
+  for comparison in comparisons { merger.add(as_matchup(comparison, numbers)) }
+
+  links = Links.new(entries.size, merger.matchups())
+  Ranking { pools: arrange(entries, links) }
+}
+
+fn as_matchup<Item: Key + Owned>(
+  comparison: Comparison<Item>,
+  numbers: Map<Item, Size>,
+) -> Matchup {
+  var matchup = Matchup {
+    first: numbers.get(comparison.first) else panic("every item has a number"),
+    second: numbers.get(comparison.second) else panic("every item has a number"),
+    is_ordered: comparison.is_ordered,
+  }
+
+  match comparison.outcome {
+    :first_won => matchup.first_wins = comparison.count
+    :second_won => matchup.second_wins = comparison.count
+    :tie => matchup.ties = comparison.count
+  }
+
+  matchup
+}

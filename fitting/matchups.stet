@@ -1,0 +1,45 @@
+// All the results between two items, which are numbered from 0.
+
+pub data Matchup {
+  first: Size,
+  second: Size,
+  is_ordered: Bool,
+  first_wins: Int = 0,
+  second_wins: Int = 0,
+  ties: Int = 0,
+}
+
+pub fn Matchup.count(self) -> Int { @first_wins + @second_wins + @ties }
+
+// Adds up the results of matchups that have the same items on the same terms.
+pub type Merger { merged: Map<(Size, Size, Bool), Matchup> = Map() }
+
+pub fn Merger.new() -> Merger { Merger {} }
+
+pub fn Merger.add(edit self, matchup: Matchup) {
+  if matchup.count() == 0 { return }
+  added = if matchup.is_ordered or matchup.first < matchup.second {
+    matchup
+  } else {
+    matchup.swapped()
+  }
+
+  key = (added.first, added.second, added.is_ordered)
+  edit sum = @merged.get_or_insert(key, Matchup { ..added, first_wins: 0, second_wins: 0, ties: 0 })
+  sum.first_wins += added.first_wins
+  sum.second_wins += added.second_wins
+  sum.ties += added.ties
+}
+
+// Each of these has at least one result.
+pub fn Merger.matchups(self) -> List<Matchup> { @merged.values() }
+
+fn Matchup.swapped(self) -> Matchup {
+  Matchup {
+    ..self,
+    first: @second,
+    second: @first,
+    first_wins: @second_wins,
+    second_wins: @first_wins,
+  }
+}

@@ -1,0 +1,65 @@
+import bradleyterry { Comparison, Outcome, Ranking, tie, win }
+
+// With so few items, generated comparisons often share them.
+pub type Id = Int where 0 <= it < 6
+pub data Drawn { first: Id, second: Id, outcome: Outcome, is_ordered: Bool, count: u8 }
+
+// Leaves out an item's comparisons with itself, which `fit` refuses.
+pub fn comparisons_of(drawn: [Drawn]) -> List<Comparison<Int>> {
+  drawn.filter(d => d.first != d.second).map(d => Comparison<Int> {
+    first: d.first,
+    second: d.second,
+    outcome: d.outcome,
+    is_ordered: d.is_ordered,
+    count: d.count,
+  })
+}
+
+// Reads results such as "a>b b=c", where the items are single letters.
+pub fn results(text: Str) -> List<Comparison<Text>> {
+  text.words().map(word => if word[1] == '=' {
+    tie<Text>(word[..1], word[2..])
+  } else {
+    win<Text>(word[..1], word[2..])
+  })
+}
+
+pub data Place { pool: Int, tier: Int, level: Int }
+
+pub fn place_of(ranking: Ranking<Int>, item: Int) -> Place {
+  for pool_at, pool in ranking.pools {
+    for tier_at, tier in pool.tiers {
+      if tier.standings.any(standing => standing.item == item) {
+        return Place { pool: pool_at, tier: tier_at, level: tier.level }
+      }
+    }
+  }
+
+  panic("the item isn't in the ranking")
+}
+
+// Whether a chain of wins and ties leads from one item to another. With `ignores_outcomes`, any
+// chain of comparisons will do.
+pub fn has_chain(
+  comparisons: [Comparison<Int>],
+  from: Int,
+  to: Int,
+  ignores_outcomes: Bool = false,
+) -> Bool {
+  var reached = Set.of([from]), size = 0
+  while reached.size > size {
+    size = reached.size
+    for c in comparisons {
+      if c.count == 0 { continue }
+      if reached.has(c.first) and (ignores_outcomes or c.outcome != :second_won) {
+        reached.add(c.second)
+      }
+
+      if reached.has(c.second) and (ignores_outcomes or c.outcome != :first_won) {
+        reached.add(c.first)
+      }
+    }
+  }
+
+  reached.has(to)
+}
