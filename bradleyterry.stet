@@ -6,6 +6,8 @@ part comparisons, ranking
 
 import ./fitting/links { Links }
 import ./fitting/matchups { Matchup, Merger }
+import ./fitting/model { Sample }
+import ./fitting/newton { Solution }
 
 // The graph library takes 2^30 nodes or edges, and a comparison can add two of each.
 pub const max_comparisons = 1 << 29
@@ -15,6 +17,8 @@ pub type Problem =
   // data.
   | compared_with_itself(Int)
   | too_many_comparisons
+  // Rounding kept the search for the strengths from settling.
+  | did_not_converge
 
 Problem is Shown {
   fn text(self) -> Text {
@@ -22,6 +26,7 @@ Problem is Shown {
       :compared_with_itself(index) =>
         "the comparison at index {index} has the same item on both sides"
       :too_many_comparisons => "there are more than {max_comparisons} comparisons"
+      :did_not_converge => "rounding kept the search for the strengths from settling"
     }
   }
 }
@@ -48,8 +53,14 @@ pub fn fit<Item: Key + Copy + Owned>(comparisons: [Comparison<Item>]) -> Ranking
   var merger = Merger.new()
   for comparison in comparisons { merger.add(as_matchup(comparison, numbers)) }
 
-  links = Links.new(entries.size, merger.matchups())
-  Ranking { pools: arrange(entries, links) }
+  matchups = merger.matchups()
+  links = Links.new(entries.size, matchups)
+
+  // A result between tiers becomes certain as they move apart, so it says nothing about strengths.
+  inside_tiers = matchups.filter(m => links.tier_of[m.first] == links.tier_of[m.second])
+  samples = inside_tiers.map(matchup => Sample.new(matchup))
+  solution = newton.most_likely(samples, links) else fail :did_not_converge
+  Ranking { pools: arrange(entries, links, solution) }
 }
 
 fn as_matchup<Item: Key + Owned>(

@@ -10,25 +10,55 @@ pub type Ranking<Item: Key + Copy + Owned> {
 // Items that are linked by chains of comparisons. Its tiers are listed from the top level down.
 pub data Pool<Item: Owned> { tiers: List<Tier<Item>> }
 
-// Items that each lead to all the others by chains of wins and ties.
+// Items that each lead to all the others by chains of wins and ties, listed strongest first.
 //
 // `level` is 0 if the tier never lost to another, and otherwise one more than the largest level of
 // a tier that beat it.
 pub data Tier<Item: Owned> { level: Int, standings: List<Standing<Item>> }
 
-pub data Standing<Item: Owned> { item: Item, tally: Tally }
+// `rank` counts from 1 in each tier, and equally strong items share one.
+//
+// `strength` is in log-odds, measured from the mean of the tier. It's none for an item that's alone
+// in its tier, since there's nothing to measure it against.
+pub data Standing<Item: Owned> { item: Item, rank: Int, strength: Estimate?, tally: Tally }
+
+pub data Estimate { value: F64, standard_error: F64 }
+
+// Strengths that are this close differ only by rounding.
+const rank_tolerance = 1e-9
 
 fn arrange<Item: Key + Copy + Owned>(
   entries: [MapEntry<Item, Tally>],
   links: Links,
+  solution: Solution,
 ) -> List<Pool<Item>> {
+  strengths = solution.parameters.strengths
+  variances = solution.covariance.centered_variances(links)
   links.pools.map(tiers => Pool {
     tiers: tiers.map(tier => Tier {
       level: links.levels[tier],
-      standings: links.tiers[tier].map(number => Standing {
+      standings: ranked(links.tiers[tier], strengths).map(((rank, number)) => Standing {
         item: entries[number].key,
+        rank,
+        strength: if links.tiers[tier].size > 1 {
+          Estimate { value: strengths[number], standard_error: variances[number].sqrt() }
+        } else {
+          none
+        },
         tally: entries[number].value,
       }),
     }),
   })
+}
+
+// Returns each item's rank and number, in order of those.
+fn ranked(numbers: [Int], strengths: [F64]) -> List<(Int, Int)> {
+  strongest_first = numbers.sorted_by(number => -strengths[number])
+  var places = List<(Int, Int)>(), leader = 0
+  for at, number in strongest_first {
+    if strengths[strongest_first[leader]] - strengths[number] > rank_tolerance { leader = at }
+    places.push((leader + 1, number))
+  }
+
+  places.sorted()
 }

@@ -1,4 +1,4 @@
-import bradleyterry { Comparison, Outcome, Ranking, tie, win }
+import bradleyterry { Comparison, Estimate, Outcome, Ranking, tie, win }
 
 // With so few items, generated comparisons often share them.
 pub type Id = Int where 0 <= it < 6
@@ -62,4 +62,10 @@ pub fn has_chain(
   }
 
   reached.has(to)
+}
+
+// The strength of an item that isn't alone in its tier.
+pub fn strength_of<Item: Key + Copy + Owned>(ranking: Ranking<Item>, item: Item) -> Estimate {
+  standings = ranking.pools.flat_map(pool => pool.tiers.flat_map(tier => tier.standings))
+  standings.first_where(s => s.item == item)?.strength else panic("the item has no strength")
 }
