@@ -6,8 +6,9 @@ part comparisons, ranking
 
 import ./fitting/links { Links }
 import ./fitting/matchups { Matchup, Merger }
-import ./fitting/model { Sample }
+import ./fitting/model { Parameters, Sample, Term }
 import ./fitting/newton { Solution }
+import ./fitting/support { Cycles, OrderSupport }
 
 // The graph library takes 2^30 nodes or edges, and a comparison can add two of each.
 pub const max_comparisons = 1 << 29
@@ -58,9 +59,16 @@ pub fn fit<Item: Key + Copy + Owned>(comparisons: [Comparison<Item>]) -> Ranking
 
   // A result between tiers becomes certain as they move apart, so it says nothing about strengths.
   inside_tiers = matchups.filter(m => links.tier_of[m.first] == links.tier_of[m.second])
+  order_support = Cycles.new(entries.size, inside_tiers).order_support()
+  var terms = List<Term>()
+  if order_support is :determined { terms.push(:order) }
+
   samples = inside_tiers.map(matchup => Sample.new(matchup))
-  solution = newton.most_likely(samples, links) else fail :did_not_converge
-  Ranking { pools: arrange(entries, links, solution) }
+  solution = newton.most_likely(samples, links, terms) else fail :did_not_converge
+  Ranking {
+    pools: arrange(entries, links, solution),
+    order_advantage: order_advantage_of(solution, order_support),
+  }
 }
 
 fn as_matchup<Item: Key + Owned>(

@@ -5,6 +5,7 @@ part of bradleyterry
 pub type Ranking<Item: Key + Copy + Owned> {
   // In the order in which they first appear in the comparisons, which says nothing about strength.
   pub readonly pools: List<Pool<Item>>,
+  pub readonly order_advantage: OrderAdvantage,
 }
 
 // Items that are linked by chains of comparisons. Its tiers are listed from the top level down.
@@ -23,6 +24,33 @@ pub data Tier<Item: Owned> { level: Int, standings: List<Standing<Item>> }
 pub data Standing<Item: Owned> { item: Item, rank: Int, strength: Estimate?, tally: Tally }
 
 pub data Estimate { value: F64, standard_error: F64 }
+
+// What coming first adds to an item's strength. Unless it's `estimated`, the fit is made without
+// one.
+pub type OrderAdvantage =
+  | estimated(Estimate)
+  // No result inside a tier was ordered.
+  | no_ordered_results
+  // It can't be told apart from strength, as when the same item of a pair always came first.
+  | confounded
+  // The results put no limit on it, as when the first item always won, or the second did.
+  | unbounded
+
+fn order_advantage_of(solution: Solution, order_support: OrderSupport) -> OrderAdvantage {
+  match order_support {
+    :determined => :estimated(shared_estimate(solution, parameters => parameters.order))
+    :no_ordered_results => :no_ordered_results
+    :confounded => :confounded
+    :unbounded => :unbounded
+  }
+}
+
+fn shared_estimate(solution: Solution, term: fn(Parameters) -> F64) -> Estimate {
+  Estimate {
+    value: term(solution.parameters),
+    standard_error: solution.covariance.shared_variance(term).sqrt(),
+  }
+}
 
 // Strengths that are this close differ only by rounding.
 const rank_tolerance = 1e-9

@@ -1,12 +1,16 @@
 // The information matrix, which is the curvature of the log-likelihood. Solving it gives a Newton
-// step, and its inverse is the covariance of the estimates. It has a Laplacian for each tier.
+// step, and its inverse is the covariance of the estimates.
+//
+// The strengths' part of it is a Laplacian for each tier. Each shared term adds a row and a column,
+// and so adds one product of a direction with itself to the inverse.
 
+import math
 import ./laplacian { Factor, Inverse, Laplacian }
 import ./links { Links }
-import ./model { Parameters, Sample }
+import ./model { Pairing, Parameters, Sample, Term }
 
 // What one sample adds to the matrix.
-type Weight { first: Size, second: Size, lead: F64 }
+type Weight { pairing: Pairing, lead: F64 }
 
 pub type Information { item_count: Size, weights: List<Weight> }
 
@@ -17,29 +21,53 @@ pub fn Information.new(
   least_weight: F64,
 ) -> Information {
   weights = samples.map(sample => {
-    chance = model.chances(parameters.lead(sample))
+    chance = model.chances(parameters.lead(sample.pairing))
     count = sample.first_wins + sample.second_wins
-    Weight {
-      first: sample.first,
-      second: sample.second,
-      lead: count * chance.first * chance.second + least_weight,
-    }
+    Weight { pairing: sample.pairing, lead: count * chance.first * chance.second + least_weight }
   })
 
   Information { item_count: parameters.strengths.size, weights }
+}
+
+fn Information.times(self, direction: Parameters) -> Parameters {
+  var product = Parameters.zeros(@item_count)
+  for weight in @weights {
+    pull = weight.lead * direction.lead(weight.pairing)
+    product.strengths[weight.pairing.first] += pull
+    product.strengths[weight.pairing.second] -= pull
+    if weight.pairing.is_ordered { product.order += pull }
+  }
+
+  product
 }
 
 // A tier's items, in the order of the rows of its factor.
 type Block { items: List<Int>, factor: Factor }
 
 // The matrix in factored form. `row_of` has each item's row in its block.
-pub type Solver { blocks: List<Block>, row_of: List<Int> }
+//
+// Each of `directions` changes a shared term, while the strengths and the earlier terms make up for
+// that as well as they can. It's one standard error long.
+pub type Solver { blocks: List<Block>, row_of: List<Int>, directions: List<Parameters> = [] }
 
-pub fn Information.factor(self, links: Links) -> Solver {
+pub fn Information.factor(self, links: Links, terms: [Term]) -> Solver {
+  var solver = @factor_tiers(links)
+  for term in terms {
+    var direction = Parameters.along(term, @item_count)
+    direction.add_scaled(solver.solve(@times(direction)), -1.0)
+    var scaled = Parameters.zeros(@item_count)
+    scaled.add_scaled(direction, 1.0 / direction.dot(@times(direction)).sqrt())
+    solver.directions.push(scaled)
+  }
+
+  solver
+}
+
+fn Information.factor_tiers(self, links: Links) -> Solver {
   var totals = List.filled(@item_count, 0.0)
   for weight in @weights {
-    totals[weight.first] += weight.lead
-    totals[weight.second] += weight.lead
+    totals[weight.pairing.first] += weight.lead
+    totals[weight.pairing.second] += weight.lead
   }
 
   // The best known item goes last, where it's held still. Measuring all the others from one that's
@@ -52,11 +80,8 @@ pub fn Information.factor(self, links: Links) -> Solver {
 
   var matrices = tiers.map(items => Laplacian.new(items.size))
   for weight in @weights {
-    matrices[links.tier_of[weight.first]].link(
-      row_of[weight.first],
-      row_of[weight.second],
-      weight.lead,
-    )
+    Pairing { first, second, .. } = weight.pairing
+    matrices[links.tier_of[first]].link(row_of[first], row_of[second], weight.lead)
   }
 
   var blocks = List<Block>()
@@ -75,13 +100,22 @@ pub fn Solver.solve(self, target: Parameters) -> Parameters {
     for row, item in block.items { solution.strengths[item] = solved[row] }
   }
 
+  for direction in @directions { solution.add_scaled(direction, direction.dot(target)) }
   solution
 }
 
-pub type Covariance { inverses: List<Inverse>, row_of: List<Int> }
+pub type Covariance { inverses: List<Inverse>, row_of: List<Int>, directions: List<Parameters> }
 
-pub fn Solver.covariance(self) -> Covariance {
-  Covariance { inverses: @blocks.map(block => block.factor.invert()), row_of: @row_of }
+pub fn Solver.covariance(self, links: Links) -> Covariance {
+  var directions = copy @directions
+  for edit direction in directions { direction.center(links) }
+  Covariance { inverses: @blocks.map(block => block.factor.invert()), row_of: @row_of, directions }
+}
+
+// What the doubt about the shared terms adds to the variance of a sum or difference of parameters.
+// For a shared term, that's all of its variance.
+pub fn Covariance.shared_variance(self, quantity: fn(Parameters) -> F64) -> F64 {
+  math.sum_of(@directions, direction => quantity(direction).powi(2))
 }
 
 // For each item, the variance of its strength less the mean strength of its tier.
@@ -89,7 +123,9 @@ pub fn Covariance.centered_variances(self, links: Links) -> List<F64> {
   var variances = List.filled(@row_of.size, 0.0)
   for tier, items in links.tiers {
     by_row = @inverses[tier].centered_variances()
-    for item in items { variances[item] = by_row[@row_of[item]] }
+    for item in items {
+      variances[item] = by_row[@row_of[item]] + @shared_variance(p => p.strengths[item])
+    }
   }
 
   variances

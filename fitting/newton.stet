@@ -1,10 +1,9 @@
 // Finds the most likely parameters by Newton's method. The log-likelihood is concave, so any peak
 // is the highest.
 
-import math
 import ./information { Covariance, Information }
 import ./links { Links }
-import ./model { Parameters, Sample }
+import ./model { Parameters, Sample, Term }
 
 // Ordinary results take fewer than 10 steps. This only keeps rounding from causing an endless loop.
 const max_steps = 1000
@@ -22,22 +21,19 @@ const least_final_weight = 1e-200
 pub data Solution { parameters: Parameters, covariance: Covariance }
 
 // Returns none if rounding kept the search from settling.
-pub fn most_likely(samples: [Sample], links: Links) -> Solution? {
-  var parameters = try climb(Parameters.zeros(links.tier_of.size), samples, links)
-  for items in links.tiers {
-    mean = math.sum_of(items, item => parameters.strengths[item]) / F64(items.size)
-    for item in items { parameters.strengths[item] -= mean }
-  }
-
-  covariance = Information.new(parameters, samples, least_final_weight).factor(links).covariance()
-  Solution { parameters, covariance }
+pub fn most_likely(samples: [Sample], links: Links, terms: [Term]) -> Solution? {
+  var parameters = try climb(Parameters.zeros(links.tier_of.size), samples, links, terms)
+  parameters.center(links)
+  solver = Information.new(parameters, samples, least_final_weight).factor(links, terms)
+  Solution { parameters, covariance: solver.covariance(links) }
 }
 
-fn climb(take start: Parameters, samples: [Sample], links: Links) -> Parameters? {
+fn climb(take start: Parameters, samples: [Sample], links: Links, terms: [Term]) -> Parameters? {
   var parameters = take start
   for _ in 0..max_steps {
     gradient = parameters.gradient(samples)
-    step = Information.new(parameters, samples, least_step_weight).factor(links).solve(gradient)
+    solver = Information.new(parameters, samples, least_step_weight).factor(links, terms)
+    step = solver.solve(gradient)
     squared_length = step.dot(gradient)
     if not squared_length.is_finite() { return none }
     parameters = advanced(parameters, step, samples)
@@ -52,7 +48,7 @@ fn climb(take start: Parameters, samples: [Sample], links: Links) -> Parameters?
 fn advanced(parameters: Parameters, step: Parameters, samples: [Sample]) -> Parameters {
   var largest_change = 0.0
   for sample in samples {
-    largest_change = max(largest_change, step.lead(sample).abs())
+    largest_change = max(largest_change, step.lead(sample.pairing).abs())
   }
 
   var scale = 1.0

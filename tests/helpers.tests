@@ -1,4 +1,4 @@
-import bradleyterry { Comparison, Estimate, Outcome, Ranking, tie, win }
+import bradleyterry { Comparison, Estimate, Outcome, Ranking }
 
 // With so few items, generated comparisons often share them.
 pub type Id = Int where 0 <= it < 6
@@ -15,12 +15,18 @@ pub fn comparisons_of(drawn: [Drawn]) -> List<Comparison<Int>> {
   })
 }
 
-// Reads results such as "a>b b=c", where the items are single letters.
+// Reads results such as "a>b b=c c<a!", where the items are single letters. A "!" says that the one
+// on the left came first.
 pub fn results(text: Str) -> List<Comparison<Text>> {
-  text.words().map(word => if word[1] == '=' {
-    tie<Text>(word[..1], word[2..])
-  } else {
-    win<Text>(word[..1], word[2..])
+  text.words().map(word => Comparison<Text> {
+    first: word[..1],
+    second: word[2..3],
+    outcome: match word[1] {
+      '>' => :first_won
+      '<' => :second_won
+      else => :tie
+    },
+    is_ordered: word.ends_with("!"),
   })
 }
 

@@ -1,0 +1,58 @@
+// Decides exactly whether the results determine a term that all the tiers share.
+//
+// A term has no most likely value if it can grow without end, with the strengths moving to suit,
+// while no result becomes less likely. Strengths cancel around a cycle of results, so only a cycle
+// can stand in the way of that.
+
+import graph { Network }
+import ./matchups { Matchup }
+
+pub type OrderSupport =
+  | determined
+  | no_ordered_results
+  // Any advantage fits equally well, with different strengths.
+  | confounded
+  // A larger advantage always fits better, or a smaller one does.
+  | unbounded
+
+// A step from an item to one that it beat or tied. `order` is 1 if the step is from the item that
+// came first, -1 if it's from the second, and 0 if neither came first.
+type Arrow { from: Size, to: Size, order: Int }
+
+pub type Cycles { arrows: List<Arrow>, network: Network }
+
+// The matchups are those inside tiers, since no other is on a cycle.
+pub fn Cycles.new(item_count: Size, matchups: [Matchup]) -> Cycles {
+  var arrows = List<Arrow>()
+  for m in matchups {
+    order = Int(m.is_ordered)
+    if m.first_wins + m.ties > 0 { arrows.push(Arrow { from: m.first, to: m.second, order }) }
+    if m.second_wins + m.ties > 0 {
+      arrows.push(Arrow { from: m.second, to: m.first, order: -order })
+    }
+  }
+
+  edges = arrows.map(arrow => (Int(arrow.from), Int(arrow.to)))
+  network =
+    Network.from_edges(item_count, edges) else panic("`fit` limits the number of comparisons")
+  Cycles { arrows, network }
+}
+
+// The advantage is limited from above by a cycle in which the second item did better more often
+// than the first, and from below by one in which the first did.
+pub fn Cycles.order_support(self) -> OrderSupport {
+  if @arrows.all(arrow => arrow.order == 0) { return :no_ordered_results }
+  has_upper_limit = @negative_cycle(arrow => arrow.order) is not none
+  has_lower_limit = @negative_cycle(arrow => -arrow.order) is not none
+  if has_upper_limit and has_lower_limit { return :determined }
+  if has_upper_limit or has_lower_limit { :unbounded } else { :confounded }
+}
+
+fn Cycles.negative_cycle(self, cost: fn(Arrow) -> Int) -> List<Arrow>? {
+  everyone = List.filled_by(@network.graph.node_count, item => Int(item))
+  _ = @network.bellman_ford(everyone, @arrows.map(arrow => i32(cost(arrow)))) catch cycle {
+    return cycle.edges.map(edge => @arrows[edge])
+  }
+
+  none
+}
