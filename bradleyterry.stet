@@ -8,7 +8,7 @@ import ./fitting/links { Links }
 import ./fitting/matchups { Matchup, Merger }
 import ./fitting/model { Parameters, Sample, Term }
 import ./fitting/newton { Solution }
-import ./fitting/support { Cycles, OrderSupport }
+import ./fitting/support { Cycles, OrderSupport, TieSupport }
 
 // The graph library takes 2^30 nodes or edges, and a comparison can add two of each.
 pub const max_comparisons = 1 << 29
@@ -59,15 +59,19 @@ pub fn fit<Item: Key + Copy + Owned>(comparisons: [Comparison<Item>]) -> Ranking
 
   // A result between tiers becomes certain as they move apart, so it says nothing about strengths.
   inside_tiers = matchups.filter(m => links.tier_of[m.first] == links.tier_of[m.second])
-  order_support = Cycles.new(entries.size, inside_tiers).order_support()
+  cycles = Cycles.new(entries.size, inside_tiers)
+  order_support = cycles.order_support()
+  tie_support = cycles.tie_support(fits_order: order_support is :determined)
   var terms = List<Term>()
   if order_support is :determined { terms.push(:order) }
+  if tie_support is :determined { terms.push(:tie) }
 
-  samples = inside_tiers.map(matchup => Sample.new(matchup))
+  samples = inside_tiers.map(matchup => Sample.new(matchup, terms))
   solution = newton.most_likely(samples, links, terms) else fail :did_not_converge
   Ranking {
     pools: arrange(entries, links, solution),
     order_advantage: order_advantage_of(solution, order_support),
+    ties: ties_of(solution, tie_support),
   }
 }
 

@@ -6,6 +6,7 @@ pub type Ranking<Item: Key + Copy + Owned> {
   // In the order in which they first appear in the comparisons, which says nothing about strength.
   pub readonly pools: List<Pool<Item>>,
   pub readonly order_advantage: OrderAdvantage,
+  pub readonly ties: Ties,
 }
 
 // Items that are linked by chains of comparisons. Its tiers are listed from the top level down.
@@ -42,6 +43,30 @@ fn order_advantage_of(solution: Solution, order_support: OrderSupport) -> OrderA
     :no_ordered_results => :no_ordered_results
     :confounded => :confounded
     :unbounded => :unbounded
+  }
+}
+
+pub type Ties =
+  // The chance of a tie between equally strong items on equal terms.
+  | estimated(Estimate)
+  | no_ties
+  // The results put no limit on how common ties are, as when there's nothing else, or a pair has
+  // one win and one tie. Each tie was counted as half a win for both sides, and has no chance of
+  // its own.
+  | counted_as_halves
+
+fn ties_of(solution: Solution, tie_support: TieSupport) -> Ties {
+  match tie_support {
+    :determined => {
+      term = shared_estimate(solution, parameters => parameters.tie)
+      chance = 1.0 / (1.0 + 2.0 * (-term.value).exp())
+      :estimated(Estimate {
+        value: chance,
+        standard_error: term.standard_error * chance * (1.0 - chance),
+      })
+    }
+    :no_ties => :no_ties
+    :unbounded => :counted_as_halves
   }
 }
 

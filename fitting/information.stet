@@ -9,8 +9,9 @@ import ./laplacian { Factor, Inverse, Laplacian }
 import ./links { Links }
 import ./model { Pairing, Parameters, Sample, Term }
 
-// What one sample adds to the matrix.
-type Weight { pairing: Pairing, lead: F64 }
+// What one sample adds to the matrix: about its lead, about the tie term, and about the two
+// together.
+type Weight { pairing: Pairing, lead: F64, tie: F64, mixed: F64 }
 
 pub type Information { item_count: Size, weights: List<Weight> }
 
@@ -21,9 +22,15 @@ pub fn Information.new(
   least_weight: F64,
 ) -> Information {
   weights = samples.map(sample => {
-    chance = model.chances(parameters.lead(sample.pairing))
-    count = sample.first_wins + sample.second_wins
-    Weight { pairing: sample.pairing, lead: count * chance.first * chance.second + least_weight }
+    chance = parameters.chances(sample.pairing)
+    count = sample.counts.total()
+    tie = count * chance.tie * (chance.first + chance.second)
+    Weight {
+      pairing: sample.pairing,
+      lead: count * chance.first * chance.second + tie / 4.0 + least_weight,
+      tie,
+      mixed: count * chance.tie * (chance.second - chance.first) / 2.0,
+    }
   })
 
   Information { item_count: parameters.strengths.size, weights }
@@ -32,10 +39,12 @@ pub fn Information.new(
 fn Information.times(self, direction: Parameters) -> Parameters {
   var product = Parameters.zeros(@item_count)
   for weight in @weights {
-    pull = weight.lead * direction.lead(weight.pairing)
+    lead = direction.lead(weight.pairing)
+    pull = weight.lead * lead + weight.mixed * direction.tie
     product.strengths[weight.pairing.first] += pull
     product.strengths[weight.pairing.second] -= pull
     if weight.pairing.is_ordered { product.order += pull }
+    product.tie += weight.mixed * lead + weight.tie * direction.tie
   }
 
   product

@@ -1,15 +1,16 @@
-// The Bradley-Terry model: an item whose strength leads by x beats the other with odds of e^x.
-// The order advantage adds to the lead of an item that came first.
+// The Bradley-Terry model, with Davidson's ties. If the first item leads by x, then its win, its
+// loss and a tie have chances in the ratio e^(x/2) : e^(-x/2) : e^tie. A lead is the difference
+// between the strengths, plus the order advantage if the first item came first.
 
 import math
 import ./links { Links }
 import ./matchups { Matchup }
 
 // A point in the model's parameters, or a direction among them.
-pub data Parameters { strengths: List<F64>, order: F64 = 0.0 }
+pub data Parameters { strengths: List<F64>, order: F64 = 0.0, tie: F64 = 0.0 }
 
 // A parameter that all the tiers share. It's only fitted if the results determine it.
-pub type Term = order
+pub type Term = order | tie
 
 pub fn Parameters.zeros(item_count: Size) -> Parameters {
   Parameters { strengths: List.filled(item_count, 0.0) }
@@ -19,16 +20,18 @@ pub fn Parameters.zeros(item_count: Size) -> Parameters {
 pub fn Parameters.along(term: Term, item_count: Size) -> Parameters {
   match term {
     :order => Parameters { ..Parameters.zeros(item_count), order: 1.0 }
+    :tie => Parameters { ..Parameters.zeros(item_count), tie: 1.0 }
   }
 }
 
 pub fn Parameters.dot(self, other: Parameters) -> F64 {
-  math.dot(@strengths, other.strengths) + @order * other.order
+  math.dot(@strengths, other.strengths) + @order * other.order + @tie * other.tie
 }
 
 pub fn Parameters.add_scaled(edit self, other: Parameters, scale: F64) {
   for item, strength in other.strengths { @strengths[item] += scale * strength }
   @order += scale * other.order
+  @tie += scale * other.tie
 }
 
 // Gives each tier's strengths a mean of 0, which changes no lead.
@@ -43,20 +46,41 @@ pub fn Parameters.center(edit self, links: Links) {
 pub data Pairing { first: Size, second: Size, is_ordered: Bool }
 
 // A matchup inside a tier, in the form that the arithmetic needs.
-pub data Sample { pairing: Pairing, first_wins: F64, second_wins: F64 }
+pub data Sample { pairing: Pairing, counts: ByOutcome }
 
-// Each tie counts as half a win for both sides.
-pub fn Sample.new(matchup: Matchup) -> Sample {
-  halves = F64(matchup.ties) / 2.0
+// A number for each outcome, such as its count or its chance.
+pub data ByOutcome { first: F64, second: F64, tie: F64 }
+
+pub fn ByOutcome.total(self) -> F64 { @first + @second + @tie }
+
+// Unless the tie term is fitted, each tie counts as half a win for both sides.
+pub fn Sample.new(matchup: Matchup, terms: [Term]) -> Sample {
+  (tie, halves) = if terms.has(:tie) {
+    (F64(matchup.ties), 0.0)
+  } else {
+    (0.0, F64(matchup.ties) / 2.0)
+  }
+
   Sample {
     pairing: Pairing {
       first: matchup.first,
       second: matchup.second,
       is_ordered: matchup.is_ordered,
     },
-    first_wins: F64(matchup.first_wins) + halves,
-    second_wins: F64(matchup.second_wins) + halves,
+    counts: ByOutcome {
+      first: F64(matchup.first_wins) + halves,
+      second: F64(matchup.second_wins) + halves,
+      tie,
+    },
   }
+}
+
+// The best fit in which all the items are equal. With no ties, its tie term is minus infinity.
+pub fn Parameters.all_equal(item_count: Size, samples: [Sample]) -> Parameters {
+  ties = math.sum_of(samples, sample => sample.counts.tie)
+  wins = math.sum_of(samples, sample => sample.counts.first + sample.counts.second)
+  tie = if ties > 0.0 { (2.0 * ties / wins).ln() } else { -F64.infinity() }
+  Parameters { ..Parameters.zeros(item_count), tie }
 }
 
 pub fn Parameters.lead(self, pairing: Pairing) -> F64 {
@@ -65,40 +89,56 @@ pub fn Parameters.lead(self, pairing: Pairing) -> F64 {
     + if pairing.is_ordered { @order } else { 0.0 }
 }
 
-// A number for each outcome: its chance, or the logarithm of that.
-pub data Spread { first: F64, second: F64 }
-
-// No exponent here is positive, so that no lead is large enough to overflow.
-pub fn chances(lead: F64) -> Spread {
-  (first, second) = (min(lead, 0.0).exp(), min(-lead, 0.0).exp())
-  total = first + second
-  Spread { first: first / total, second: second / total }
+// The logarithms of the ratio, shifted so that the largest is 0 and no power of e can overflow.
+fn Parameters.exponents(self, pairing: Pairing) -> ByOutcome {
+  half_lead = @lead(pairing) / 2.0
+  largest = max(half_lead.abs(), @tie)
+  ByOutcome { first: half_lead - largest, second: -half_lead - largest, tie: @tie - largest }
 }
 
-pub fn log_chances(lead: F64) -> Spread {
-  log_total = (-lead.abs()).exp().log1p()
-  Spread { first: min(lead, 0.0) - log_total, second: min(-lead, 0.0) - log_total }
+fn ByOutcome.exp(self) -> ByOutcome {
+  ByOutcome { first: @first.exp(), second: @second.exp(), tie: @tie.exp() }
+}
+
+pub fn Parameters.chances(self, pairing: Pairing) -> ByOutcome {
+  ratio = @exponents(pairing).exp()
+  total = ratio.total()
+  ByOutcome { first: ratio.first / total, second: ratio.second / total, tie: ratio.tie / total }
 }
 
 pub fn Parameters.log_likelihood(self, samples: [Sample]) -> F64 {
   math.sum_of(samples, sample => {
-    logs = log_chances(@lead(sample.pairing))
-    sample.first_wins * logs.first + sample.second_wins * logs.second
+    (counts, logs) = (sample.counts, @exponents(sample.pairing))
+    from_ties = if counts.tie > 0.0 { counts.tie * logs.tie } else { 0.0 }
+    counts.first * logs.first
+      + counts.second * logs.second
+      + from_ties
+      - counts.total() * logs.exp().total().ln()
   })
 }
 
-// The gradient of the log-likelihood. For each item, that's its wins less its expected wins.
+// The gradient of the log-likelihood. For each item, that's its score less its expected score, with
+// a tie worth half a win.
 pub fn Parameters.gradient(self, samples: [Sample]) -> Parameters {
-  var sums = List.filled(@strengths.size, CarefulSum {}), order = CarefulSum {}
+  var sums = List.filled(@strengths.size, CarefulSum {}), order = CarefulSum {}, tie = CarefulSum {}
   for sample in samples {
-    chance = chances(@lead(sample.pairing))
-    excess = sample.first_wins * chance.second - sample.second_wins * chance.first
-    sums[sample.pairing.first].add(excess)
-    sums[sample.pairing.second].add(-excess)
-    if sample.pairing.is_ordered { order.add(excess) }
+    Sample { pairing, counts } = sample
+    chance = @chances(pairing)
+
+    // No chance is subtracted from 1, which would round a small one away.
+    excess = counts.first * (chance.second + chance.tie / 2.0)
+      - counts.second * (chance.first + chance.tie / 2.0)
+      + counts.tie * (chance.second - chance.first) / 2.0
+
+    sums[pairing.first].add(excess)
+    sums[pairing.second].add(-excess)
+    if pairing.is_ordered { order.add(excess) }
+    tie.add(
+      counts.tie * (chance.first + chance.second) - (counts.first + counts.second) * chance.tie
+    )
   }
 
-  Parameters { strengths: sums.map(sum => sum.total()), order: order.total() }
+  Parameters { strengths: sums.map(sum => sum.total()), order: order.total(), tie: tie.total() }
 }
 
 // A sum that keeps its rounding error. Near the best fit, an item's terms cancel, and they may be

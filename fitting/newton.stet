@@ -22,7 +22,8 @@ pub data Solution { parameters: Parameters, covariance: Covariance }
 
 // Returns none if rounding kept the search from settling.
 pub fn most_likely(samples: [Sample], links: Links, terms: [Term]) -> Solution? {
-  var parameters = try climb(Parameters.zeros(links.tier_of.size), samples, links, terms)
+  var parameters =
+    try climb(Parameters.all_equal(links.tier_of.size, samples), samples, links, terms)
   parameters.center(links)
   solver = Information.new(parameters, samples, least_final_weight).factor(links, terms)
   Solution { parameters, covariance: solver.covariance(links) }
@@ -50,6 +51,8 @@ fn advanced(parameters: Parameters, step: Parameters, samples: [Sample]) -> Para
   for sample in samples {
     largest_change = max(largest_change, step.lead(sample.pairing).abs())
   }
+
+  largest_change += step.tie.abs()
 
   var scale = 1.0
   if largest_change > 1.0 {

@@ -1,0 +1,46 @@
+import bradleyterry { fit, tie, win }
+import ./helpers { results, strength_of }
+
+fn verdict(text: Str) -> Str {
+  match fit(results(text)).ties {
+    :estimated(_) => "estimated"
+    :no_ties => "no ties"
+    :counted_as_halves => "halves"
+  }
+}
+
+test verdict {
+  "a>b b>a"                  => "no ties"
+  "a=b"                      => "halves"
+  "a>b a=b"                  => "halves"
+  "a>b b>a a=b"              => "estimated"
+  "a>b b=c c=a"              => "halves"
+  "a>b b>c c=a"              => "estimated"
+  "a=b c>d d>c"              => "estimated"
+  "a>b! b>a! a=b! b=a!"      => "halves"
+  "a<b! b<a! a=b! b=a!"      => "halves"
+  "a>b! b>a! a=b! b=a! a<b!" => "estimated"
+  "a>b! a<b! a=b!"           => "estimated"
+}
+
+test "a lone pair's ties get the chance that they had" {
+  ranking = fit([win(1, 2, 3), win(2, 1, 3), tie(1, 2, 4)])
+  :estimated(chance) = ranking.ties else panic("it wasn't estimated")
+  expect chance.value.is_near(0.4, 1e-9)
+  expect chance.standard_error.is_near((0.4 * 0.6 / 10.0).sqrt(), 1e-9)
+}
+
+test "a lone pair's lead is the log of its odds, however often it tied" {
+  strength = strength_of(fit([win(1, 2, 6), win(2, 1, 2), tie(1, 2, each(1, 5, 1_000_000))]), 1)
+  expect strength.value.is_near(3.0.ln() / 2.0, 1e-9)
+  expect strength.standard_error.is_near((1.0 / 6.0 + 1.0 / 2.0).sqrt() / 2.0, 1e-9)
+}
+
+test "a win and a tie count as one and a half wins to a half" {
+  expect strength_of(fit(results("a>b a=b")), "a").value.is_near(3.0.ln() / 2.0, 1e-9)
+}
+
+test "items that only ever tied are equal" {
+  standings = fit(results("a=b b=c b=c")).pools[0].tiers[0].standings
+  expect standings.map(s => s.rank) == [1, 1, 1]
+}
