@@ -2,11 +2,11 @@
 
 pub module
 
-part comparisons, ranking
+part comparisons, ranking, predictions
 
 import ./fitting/links { Links }
 import ./fitting/matchups { Matchup, Merger }
-import ./fitting/model { Parameters, Sample, Term }
+import ./fitting/model { Pairing, Parameters, Sample, Term }
 import ./fitting/newton { Solution }
 import ./fitting/support { Cycles, OrderSupport, TieSupport }
 
@@ -47,19 +47,16 @@ pub fn fit<Item: Key + Copy + Owned>(comparisons: [Comparison<Item>]) -> Ranking
   if comparisons.size > max_comparisons { fail :too_many_comparisons }
   if comparisons.find_where(c => c.first == c.second) is some(at) { fail :compared_with_itself(at) }
 
-  entries = tallies(comparisons).entry_list()
-  var numbers = Map<Item, Size>()
-  for number, entry in entries { numbers[entry.key] = number }
-
+  items = tallies(comparisons)
   var merger = Merger.new()
-  for comparison in comparisons { merger.add(as_matchup(comparison, numbers)) }
+  for comparison in comparisons { merger.add(as_matchup(comparison, items)) }
 
   matchups = merger.matchups()
-  links = Links.new(entries.size, matchups)
+  links = Links.new(items.size, matchups)
 
   // A result between tiers becomes certain as they move apart, so it says nothing about strengths.
   inside_tiers = matchups.filter(m => links.tier_of[m.first] == links.tier_of[m.second])
-  cycles = Cycles.new(entries.size, inside_tiers)
+  cycles = Cycles.new(items.size, inside_tiers)
   order_support = cycles.order_support()
   tie_support = cycles.tie_support(fits_order: order_support is :determined)
   var terms = List<Term>()
@@ -69,19 +66,19 @@ pub fn fit<Item: Key + Copy + Owned>(comparisons: [Comparison<Item>]) -> Ranking
   samples = inside_tiers.map(matchup => Sample.new(matchup, terms))
   solution = newton.most_likely(samples, links, terms) else fail :did_not_converge
   Ranking {
-    pools: arrange(entries, links, solution),
+    pools: arrange(items, links, solution),
     order_advantage: order_advantage_of(solution, order_support),
     ties: ties_of(solution, tie_support),
+    items,
+    links,
+    solution,
   }
 }
 
-fn as_matchup<Item: Key + Owned>(
-  comparison: Comparison<Item>,
-  numbers: Map<Item, Size>,
-) -> Matchup {
+fn as_matchup<Item: Key + Owned>(comparison: Comparison<Item>, items: Map<Item, Tally>) -> Matchup {
   var matchup = Matchup {
-    first: numbers.get(comparison.first) else panic("every item has a number"),
-    second: numbers.get(comparison.second) else panic("every item has a number"),
+    first: items.position(comparison.first) else panic("every item has a number"),
+    second: items.position(comparison.second) else panic("every item has a number"),
     is_ordered: comparison.is_ordered,
   }
 

@@ -7,6 +7,10 @@ pub type Ranking<Item: Key + Copy + Owned> {
   pub readonly pools: List<Pool<Item>>,
   pub readonly order_advantage: OrderAdvantage,
   pub readonly ties: Ties,
+  // An item's position here is its number in `links` and `solution`.
+  items: Map<Item, Tally>,
+  links: Links,
+  solution: Solution,
 }
 
 // Items that are linked by chains of comparisons. Its tiers are listed from the top level down.
@@ -81,7 +85,7 @@ fn shared_estimate(solution: Solution, term: fn(Parameters) -> F64) -> Estimate 
 const rank_tolerance = 1e-9
 
 fn arrange<Item: Key + Copy + Owned>(
-  entries: [MapEntry<Item, Tally>],
+  items: Map<Item, Tally>,
   links: Links,
   solution: Solution,
 ) -> List<Pool<Item>> {
@@ -91,14 +95,14 @@ fn arrange<Item: Key + Copy + Owned>(
     tiers: tiers.map(tier => Tier {
       level: links.levels[tier],
       standings: ranked(links.tiers[tier], strengths).map(((rank, number)) => Standing {
-        item: entries[number].key,
+        item: items.key_at(number),
         rank,
         strength: if links.tiers[tier].size > 1 {
           Estimate { value: strengths[number], standard_error: variances[number].sqrt() }
         } else {
           none
         },
-        tally: entries[number].value,
+        tally: items.value_at(number),
       }),
     }),
   })

@@ -127,6 +127,14 @@ pub fn Covariance.shared_variance(self, quantity: fn(Parameters) -> F64) -> F64 
   math.sum_of(@directions, direction => quantity(direction).powi(2))
 }
 
+// The variance of the difference between the strengths of two items in one tier.
+pub fn Covariance.variance_between(self, links: Links, a: Size, b: Size) -> F64 {
+  require links.tier_of[a] == links.tier_of[b]
+
+  @inverses[links.tier_of[a]].variance_between(@row_of[a], @row_of[b])
+    + @shared_variance(p => p.strengths[a] - p.strengths[b])
+}
+
 // For each item, the variance of its strength less the mean strength of its tier.
 pub fn Covariance.centered_variances(self, links: Links) -> List<F64> {
   var variances = List.filled(@row_of.size, 0.0)

@@ -16,7 +16,13 @@ pub type Links {
   pub readonly tier_of: List<Int>,
   // For each tier, the number of tiers in the longest chain of wins above it.
   pub readonly levels: List<Int>,
+  // For each item, its pool.
+  pool_of: List<u32>,
+  // An edge from each tier to the other tiers that it beat.
+  beaten: Graph,
 }
+
+pub type Relation = same_tier | above | below | undecided | unlinked
 
 pub fn Links.new(item_count: Size, matchups: [Matchup]) -> Links {
   arrows = arrow_graph(item_count, matchups)
@@ -36,7 +42,26 @@ pub fn Links.new(item_count: Size, matchups: [Matchup]) -> Links {
   for tier, items in tiers { pools[connected.labels[items[0]]].push(tier) }
 
   levels = tiers.map(items => item_levels[items[0]])
-  Links { tiers, pools, tier_of, levels }
+  beaten = Graph.of(tiers, (edit edges, items) => {
+    losers = items.flat_map(item => arrows.successors(item).map(loser => tier_of[loser]))
+    edges.add_all(Set.of(losers).keys().filter(tier => tier != tier_of[items[0]]))
+  })
+
+  Links { tiers, pools, tier_of, levels, pool_of: connected.labels, beaten }
+}
+
+// Where item `a` stands against item `b`. A level alone doesn't put one above the other.
+pub fn Links.relation(self, a: Size, b: Size) -> Relation {
+  if @pool_of[a] != @pool_of[b] { return :unlinked }
+  (own, other) = (@tier_of[a], @tier_of[b])
+  if own == other { return :same_tier }
+
+  // Wins only lead to later tiers, so there's just one direction to search.
+  if @beaten.shortest_path(min(own, other), tier => tier == max(own, other)) is none {
+    return :undecided
+  }
+
+  if own < other { :above } else { :below }
 }
 
 fn arrow_graph(item_count: Size, matchups: [Matchup]) -> Graph {

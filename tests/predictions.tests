@@ -1,0 +1,74 @@
+import bradleyterry { Chances, Prediction, fit, in_order, tallies, tie, win }
+import ./helpers { Drawn, comparisons_of, has_chain, results }
+
+fn is_about(prediction: Prediction?, first_wins: F64, second_wins: F64, tie: F64?) -> Bool {
+  some(:chances(chances)) = prediction else return false
+  chances.first_wins.is_near(first_wins, 1e-9)
+    and chances.second_wins.is_near(second_wins, 1e-9)
+    and chances.tie.map(chance => chance.round_to(9)) == tie
+}
+
+test "a lone pair is predicted to do as it did" {
+  ranking = fit([win(1, 2, 5), win(2, 1, 2), tie(1, 2, 3)])
+  expect is_about(ranking.predict(1, 2), 0.5, 0.2, 0.3)
+  expect is_about(ranking.predict(2, 1), 0.2, 0.5, 0.3)
+}
+
+test "odds multiply along a chain, and the variances of the leads add" {
+  ranking = fit([win(1, 2, 2), win(2, 1), win(2, 3, 2), win(3, 2)])
+  expect is_about(ranking.predict(1, 3), 0.8, 0.2, 0.0)
+  lead = ranking.lead(3, 1) else panic("they're in one tier")
+  expect lead.value.is_near(0.25.ln(), 1e-9) and lead.standard_error.is_near(3.0.sqrt(), 1e-9)
+}
+
+test "the order advantage only goes to an item that comes first" {
+  ranking = fit([
+    in_order(1, 2, :first_won, 3),
+    in_order(1, 2, :second_won),
+    in_order(2, 1, :first_won, 3),
+    in_order(2, 1, :second_won),
+  ])
+
+  expect is_about(ranking.predict(1, 2), 0.5, 0.5, 0.0)
+  expect is_about(ranking.predict(1, 2, is_ordered: true), 0.75, 0.25, 0.0)
+  expect is_about(ranking.predict(2, 1, is_ordered: true), 0.75, 0.25, 0.0)
+}
+
+test "ties that were counted as halves get no chance" {
+  expect is_about(fit(results("a>b a=b")).predict("a", "b"), 0.75, 0.25, none)
+}
+
+test "only a chain of wins puts one tier above another" {
+  ranking = fit(results("a>b b>c d>c x>y"))
+  expect ranking.predict("a", "c") == :first_above and ranking.predict("c", "d") == :second_above
+  expect ranking.predict("a", "d") == :undecided and ranking.predict("d", "b") == :undecided
+  expect ranking.predict("a", "y") == :unlinked
+  expect ranking.predict("a", "z") is none and ranking.lead("z", "a") is none
+}
+
+test "numbers are given for just the pairs with chains both ways" (
+  drawn: List<Drawn>,
+  is_ordered: Bool,
+) {
+  comparisons = comparisons_of(drawn)
+  ranking = fit(comparisons)
+  for a, _ in tallies(comparisons) {
+    for b, _ in tallies(comparisons) {
+      prediction = ranking.predict(a, b, is_ordered) else panic("both were compared")
+      chains = (has_chain(comparisons, a, b), has_chain(comparisons, b, a))
+      is_linked = has_chain(comparisons, a, b, ignores_outcomes: true)
+      expect (ranking.lead(a, b) is not none) == (chains == (true, true))
+      match prediction {
+        :chances(Chances { first_wins, second_wins, tie }) => {
+          expect chains == (true, true)
+          expect first_wins > 0.0 and second_wins > 0.0
+          expect (first_wins + second_wins + (tie else 0.0)).is_near(1.0, 1e-12)
+        }
+        :first_above => expect chains == (true, false)
+        :second_above => expect chains == (false, true)
+        :undecided => expect chains == (false, false) and is_linked
+        :unlinked => expect not is_linked
+      }
+    }
+  }
+}
