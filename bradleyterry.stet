@@ -2,7 +2,7 @@
 
 pub module
 
-part comparisons, ranking, predictions
+part comparisons, ranking, predictions, surprises
 
 import ./fitting/links { Links }
 import ./fitting/matchups { Matchup, Merger }
@@ -48,8 +48,10 @@ pub fn fit<Item: Key + Copy + Owned>(comparisons: [Comparison<Item>]) -> Ranking
   if comparisons.find_where(c => c.first == c.second) is some(at) { fail :compared_with_itself(at) }
 
   items = tallies(comparisons)
+  numbered =
+    comparisons.map(c => c.renamed(item => items.position(item) else panic("it was tallied")))
   var merger = Merger.new()
-  for comparison in comparisons { merger.add(as_matchup(comparison, items)) }
+  for comparison in numbered { merger.add(as_matchup(comparison)) }
 
   matchups = merger.matchups()
   links = Links.new(items.size, matchups)
@@ -70,18 +72,15 @@ pub fn fit<Item: Key + Copy + Owned>(comparisons: [Comparison<Item>]) -> Ranking
     order_advantage: order_advantage_of(solution, order_support),
     ties: ties_of(solution, tie_support),
     items,
+    comparisons: numbered,
     links,
     solution,
   }
 }
 
-fn as_matchup<Item: Key + Owned>(comparison: Comparison<Item>, items: Map<Item, Tally>) -> Matchup {
-  var matchup = Matchup {
-    first: items.position(comparison.first) else panic("every item has a number"),
-    second: items.position(comparison.second) else panic("every item has a number"),
-    is_ordered: comparison.is_ordered,
-  }
-
+fn as_matchup(comparison: Comparison<Int>) -> Matchup {
+  Comparison { first, second, is_ordered, .. } = comparison
+  var matchup = Matchup { first, second, is_ordered }
   match comparison.outcome {
     :first_won => matchup.first_wins = comparison.count
     :second_won => matchup.second_wins = comparison.count

@@ -36,6 +36,20 @@ pub fn in_order<Item: Owned>(
   Comparison { first, second, outcome, is_ordered: true, count }
 }
 
+// The same result, with other names for its items.
+fn Comparison.renamed<Item: Owned, Name: Owned>(
+  self,
+  name_of: fn(Item) -> Name,
+) -> Comparison<Name> {
+  Comparison {
+    first: name_of(@first),
+    second: name_of(@second),
+    outcome: @outcome,
+    is_ordered: @is_ordered,
+    count: @count,
+  }
+}
+
 pub data Tally { wins: Int = 0, losses: Int = 0, ties: Int = 0 }
 
 // Counts each item's results. The items are in the order in which they first appear.

@@ -7,8 +7,9 @@ pub type Ranking<Item: Key + Copy + Owned> {
   pub readonly pools: List<Pool<Item>>,
   pub readonly order_advantage: OrderAdvantage,
   pub readonly ties: Ties,
-  // An item's position here is its number in `links` and `solution`.
+  // An item's position here is its number in the fields below.
   items: Map<Item, Tally>,
+  comparisons: List<Comparison<Int>>,
   links: Links,
   solution: Solution,
 }
