@@ -2,7 +2,7 @@
 
 pub module
 
-part comparisons, ranking, predictions, surprises
+part comparisons, ranking, predictions, surprises, concerns
 
 import ./fitting/links { Links }
 import ./fitting/matchups { Matchup, Merger }

@@ -1,0 +1,60 @@
+// The checks of whether the comparisons support a ranking, gathered in one place.
+
+part of bradleyterry
+
+pub type Concern =
+  | no_items
+  // There's this number of pools, and no comparison links one to another.
+  | unlinked_pools(Int)
+  // The pool at this index has several tiers.
+  | separate_tiers(Int)
+  | order_confounded
+  | order_unbounded
+  | ties_counted_as_halves
+
+Concern is Shown {
+  fn text(self) -> Text {
+    match self {
+      :no_items => "there are no items to rank"
+      :unlinked_pools(count) => "the items fall into {count} pools with no comparison between them"
+      :separate_tiers(pool) =>
+        "some items in the pool at index {pool} never lost or tied against the rest"
+      :order_confounded =>
+        "an order advantage can't be told apart from strength, so none was fitted"
+      :order_unbounded => "the results put no limit on the order advantage, so none was fitted"
+      :ties_counted_as_halves => "the results put no limit on ties, so each counts as half a win"
+    }
+  }
+}
+
+// Every way in which the comparisons fall short of supporting one ranking in the full model.
+pub fn Ranking.concerns(self) -> List<Concern> {
+  claim result.is_empty()
+    == (@pools.size == 1
+      and @pools[0].tiers.size <= 1
+      and @order_advantage is :estimated(_) | :no_ordered_results
+      and @ties is :estimated(_) | :no_ties)
+
+  var concerns = List<Concern>()
+  if @pools.is_empty() { concerns.push(:no_items) }
+  if @pools.size > 1 { concerns.push(:unlinked_pools(@pools.size)) }
+  for index, pool in @pools {
+    invariant concerns.is_empty()
+      == (@pools.size == 1 and (index == 0 or @pools[0].tiers.size <= 1))
+
+    if pool.tiers.size > 1 { concerns.push(:separate_tiers(index)) }
+  }
+
+  if @order_advantage is :confounded { concerns.push(:order_confounded) }
+  if @order_advantage is :unbounded { concerns.push(:order_unbounded) }
+  if @ties is :counted_as_halves { concerns.push(:ties_counted_as_halves) }
+  concerns
+}
+
+// All the items, strongest first, if the comparisons put them on one scale. Otherwise it's none,
+// and `pools` has what can be said.
+pub fn Ranking.single_table(self) -> [Standing<Item>]? {
+  [pool] = @pools else return none
+  [tier] = pool.tiers else return none
+  tier.standings
+}
