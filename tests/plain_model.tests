@@ -1,0 +1,187 @@
+// Checks fits against the textbook model, written as a multinomial logit with full matrices. It
+// shares no code with the package.
+
+import bradleyterry { Comparison, Outcome, Ranking, fit }
+import random
+import ./helpers { Drawn, comparisons_of, has_chain }
+
+// The parameters are a strength for each item, then the order advantage, then the tie term.
+type Plain { item_count: Int, values: List<F64>, fits_order: Bool, fits_ties: Bool }
+
+fn Plain.of(ranking: Ranking<Int>, item_count: Int) -> Plain {
+  var plain = Plain {
+    item_count,
+    values: List.filled(item_count + 2, 0.0),
+    fits_order: false,
+    fits_ties: false,
+  }
+
+  for standing in ranking.pools.flat_map(pool => pool.tiers.flat_map(tier => tier.standings)) {
+    if standing.strength is some(strength) { plain.values[standing.item] = strength.value }
+  }
+
+  if ranking.order_advantage is :estimated(advantage) {
+    plain.values[item_count] = advantage.value
+    plain.fits_order = true
+  }
+
+  if ranking.ties is :estimated(chance) {
+    plain.values[item_count + 1] = (2.0 * chance.value / (1.0 - chance.value)).ln()
+    plain.fits_ties = true
+  }
+
+  plain
+}
+
+// An outcome's chance is in proportion to e^(features . values).
+fn Plain.features(self, c: Comparison<Int>, outcome: Outcome) -> List<F64> {
+  var features = List.filled(@values.size, 0.0)
+  side = match outcome {
+    :first_won => 0.5
+    :second_won => -0.5
+    :tie => 0.0
+  }
+
+  features[c.first] = side
+  features[c.second] = -side
+  if @fits_order and c.is_ordered { features[@item_count] = side }
+  if @fits_ties and outcome == :tie { features[@item_count + 1] = 1.0 }
+  features
+}
+
+fn dot(a: [F64], b: [F64]) -> F64 { List.filled_by(a.size, i => a[i] * b[i]).sum() }
+
+// Returns the gradient of the log-likelihood, and the information matrix.
+fn Plain.derivatives(self, comparisons: [Comparison<Int>]) -> (List<F64>, List<List<F64>>) {
+  size = @values.size
+  var gradient = List.filled(size, 0.0), information = List.filled(size, List.filled(size, 0.0))
+  for c in comparisons {
+    possible = Outcome.all.filter(o => @fits_ties or o != :tie).map(o => @features(c, o))
+    odds = possible.map(features => dot(features, @values).exp())
+    chances = odds.map(odd => odd / odds.sum())
+    mean = List.filled_by(size, i => dot(chances, possible.map(features => features[i])))
+    for i, seen in @features(c, c.outcome) { gradient[i] += F64(c.count) * (seen - mean[i]) }
+    for k, features in possible {
+      for i in 0..size {
+        for j in 0..size {
+          information[i][j] += F64(c.count) * chances[k] * (features[i] - mean[i])
+            * (features[j] - mean[j])
+        }
+      }
+    }
+  }
+
+  (gradient, information)
+}
+
+// Gauss-Jordan elimination. The rows and columns that aren't `free` come back as zeros.
+fn inverse(matrix: [List<F64>], free: [Int]) -> List<List<F64>> {
+  size = matrix.size
+  var rows =
+    List.filled_by(size, i => matrix[i] + List.filled_by(size, j => if i == j { 1.0 } else { 0.0 }))
+  for pivot in free {
+    scaled = rows[pivot].map(value => value / rows[pivot][pivot])
+    for i in free {
+      rows[i] = if i == pivot {
+        scaled
+      } else {
+        List.filled_by(2 * size, j => rows[i][j] - rows[i][pivot] * scaled[j])
+      }
+    }
+  }
+
+  List.filled_by(size, i => if free.has(i) { copy rows[i][size..] } else { List.filled(size, 0.0) })
+}
+
+fn expect_matches(comparisons: [Comparison<Int>], item_count: Int) {
+  ranking = fit(comparisons)
+  plain = Plain.of(ranking, item_count)
+  inside = comparisons.filter(
+    c => has_chain(comparisons, c.first, c.second) and has_chain(comparisons, c.second, c.first)
+  )
+  (gradient, information) = plain.derivatives(inside)
+  expect gradient.all(slope => slope.abs() < 1e-8)
+
+  tiers = ranking.pools.flat_map(pool => pool.tiers.map(tier => tier.standings))
+  var free = tiers.flat_map(standings => standings[1..].map(standing => standing.item))
+  if plain.fits_order { free.push(item_count) }
+  if plain.fits_ties { free.push(item_count + 1) }
+  covariance = inverse(information, free)
+
+  if ranking.order_advantage is :estimated(advantage) {
+    expect is_close(advantage.standard_error, covariance[item_count][item_count].sqrt())
+  }
+
+  if ranking.ties is :estimated(chance) {
+    error = covariance[item_count + 1][item_count + 1].sqrt()
+    expect is_close(chance.standard_error, error * chance.value * (1.0 - chance.value))
+  }
+
+  for standings in tiers {
+    items = standings.map(standing => standing.item)
+    expect items.sum(item => plain.values[item]).is_near(0.0, 1e-9)
+    for at, standing in standings {
+      a = standing.item
+      expect standing.rank == 1 + items.count(b => plain.values[b] > plain.values[a] + 1e-9)
+      expect at == 0 or standings[at - 1].rank <= standing.rank
+      expect (standing.strength is none) == (items.size == 1)
+      strength = standing.strength else continue
+      var from_mean = List.filled(item_count + 2, 0.0)
+      for b in items { from_mean[b] = F64(Int(a == b)) - 1.0 / F64(items.size) }
+      expect is_close(
+        strength.standard_error,
+        dot(from_mean, covariance.map(row => dot(row, from_mean))).sqrt(),
+      )
+
+      for b in items {
+        lead = ranking.lead(a, b) else panic("they're in one tier")
+        expect lead.value == plain.values[a] - plain.values[b]
+        expect is_close(
+          lead.standard_error,
+          (covariance[a][a] + covariance[b][b] - 2.0 * covariance[a][b]).sqrt(),
+        )
+      }
+    }
+  }
+}
+
+fn is_close(a: F64, b: F64) -> Bool { a.is_near(b, 1e-6 * b) }
+
+test "a fit is the peak of the likelihood, with the errors that its curvature gives" (
+  drawn: List<Drawn>,
+) {
+  expect_matches(comparisons_of(drawn), 6)
+}
+
+// Item i has a strength of i / item_count. The order advantage is 0.4, and equals tie 1 time in 5.
+fn simulated(edit rng: random.Rng, item_count: Int, size: Size) -> List<Comparison<Int>> {
+  List.filled_by(size, _ => {
+    first = rng.below(item_count)
+    second = (first + rng.between(1, item_count - 1)) % item_count
+    is_ordered = rng.chance(0.8)
+    lead = F64(first - second) / F64(item_count) + if is_ordered { 0.4 } else { 0.0 }
+    outcome = rng.weighted([(lead / 2.0).exp(), (-lead / 2.0).exp(), 0.5]) else panic("no weights")
+    Comparison { first, second, outcome: Outcome.all[outcome], is_ordered }
+  })
+}
+
+test "so is the fit of a league" {
+  var rng = random.new(each(1, 2))
+  expect_matches(simulated(edit rng, 40, each(70, 200)), 40)
+}
+
+test "about 19 in 20 estimates are within two standard errors of the truth" {
+  var rng = random.new(1), hits = [0, 0, 0]
+  for _ in 0..400 {
+    ranking = fit(simulated(edit rng, 5, 300))
+    :estimated(advantage) = ranking.order_advantage else panic("it wasn't estimated")
+    :estimated(tie_chance) = ranking.ties else panic("it wasn't estimated")
+    lead = ranking.lead(4, 0) else panic("they aren't in one tier")
+    for at, (estimate, truth) in [(advantage, 0.4), (tie_chance, 0.2), (lead, 0.8)] {
+      if estimate.value.is_near(truth, 1.96 * estimate.standard_error) { hits[at] += 1 }
+    }
+  }
+
+  // 380 are expected, give or take 4.4.
+  expect hits.all(count => 367 <= count <= 393)
+}
