@@ -9,45 +9,64 @@ import ./laplacian { Factor, Inverse, Laplacian }
 import ./links { Links }
 import ./model { Pairing, Parameters, Sample, Term }
 
-// What one sample adds to the matrix: about its lead, about the tie term, and about the two
-// together.
-type Weight { pairing: Pairing, lead: F64, tie: F64, mixed: F64 }
+// This is added to each weight, or rounding alone could move an item that the results barely hold.
+// So a standard error stops growing at about a million, where it only says that nothing is known.
+const least_weight = 1e-13
+
+// What one sample says about the log-odds between each pair of its outcomes.
+type Weight { pairing: Pairing, first_second: F64, first_tie: F64, second_tie: F64 }
+
+fn Weight.of_lead(self) -> F64 { @first_second + (@first_tie + @second_tie) / 4.0 }
+
+// How a direction changes those three log-odds.
+fn Weight.changes(self, direction: Parameters) -> (F64, F64, F64) {
+  lead = direction.lead(@pairing)
+  (lead, lead / 2.0 - direction.tie, -lead / 2.0 - direction.tie)
+}
 
 pub type Information { item_count: Size, weights: List<Weight> }
 
-// `least_weight` is added for each sample, so that none is 0, however lopsided its chances are.
-pub fn Information.new(
-  parameters: Parameters,
-  samples: [Sample],
-  least_weight: F64,
-) -> Information {
+// With a `damping` of 0, this is the true matrix. Otherwise each weight grows with the pull on it,
+// so that a step changes no log-odds by much more than 1 / damping.
+pub fn Information.new(parameters: Parameters, samples: [Sample], damping: F64) -> Information {
   weights = samples.map(sample => {
     chance = parameters.chances(sample.pairing)
-    count = sample.counts.total()
-    tie = count * chance.tie * (chance.first + chance.second)
+    (count, pulls) = (sample.counts.total(), sample.pulls(chance))
     Weight {
       pairing: sample.pairing,
-      lead: count * chance.first * chance.second + tie / 4.0 + least_weight,
-      tie,
-      mixed: count * chance.tie * (chance.second - chance.first) / 2.0,
+      first_second: count * chance.first * chance.second + padding(pulls.first_second, damping),
+      first_tie: count * chance.first * chance.tie + padding(pulls.first_tie, damping),
+      second_tie: count * chance.second * chance.tie + padding(pulls.second_tie, damping),
     }
   })
 
   Information { item_count: parameters.strengths.size, weights }
 }
 
+fn padding(pull: F64, damping: F64) -> F64 { least_weight + damping * pull.abs() }
+
 fn Information.times(self, direction: Parameters) -> Parameters {
   var product = Parameters.zeros(@item_count)
   for weight in @weights {
-    lead = direction.lead(weight.pairing)
-    pull = weight.lead * lead + weight.mixed * direction.tie
+    (a, b, c) = weight.changes(direction)
+    pull = weight.first_second * a + (weight.first_tie * b - weight.second_tie * c) / 2.0
     product.strengths[weight.pairing.first] += pull
     product.strengths[weight.pairing.second] -= pull
     if weight.pairing.is_ordered { product.order += pull }
-    product.tie += weight.mixed * lead + weight.tie * direction.tie
+    product.tie -= weight.first_tie * b + weight.second_tie * c
   }
 
   product
+}
+
+// A direction's length in standard errors. As a sum of squares, it can't be rounded below 0.
+fn Information.length(self, direction: Parameters) -> F64 {
+  square = math.sum_of(@weights, weight => {
+    (a, b, c) = weight.changes(direction)
+    weight.first_second * a * a + weight.first_tie * b * b + weight.second_tie * c * c
+  })
+
+  square.sqrt()
 }
 
 // A tier's items, in the order of the rows of its factor.
@@ -63,9 +82,12 @@ pub fn Information.factor(self, links: Links, terms: [Term]) -> Solver {
   var solver = @factor_tiers(links)
   for term in terms {
     var direction = Parameters.along(term, @item_count)
-    direction.add_scaled(solver.solve(@times(direction)), -1.0)
+
+    // The second pass removes what rounding left in the first.
+    for _ in 0..2 { direction.add_scaled(solver.solve(@times(direction)), -1.0) }
+
     var scaled = Parameters.zeros(@item_count)
-    scaled.add_scaled(direction, 1.0 / direction.dot(@times(direction)).sqrt())
+    scaled.add_scaled(direction, 1.0 / @length(direction))
     solver.directions.push(scaled)
   }
 
@@ -75,8 +97,8 @@ pub fn Information.factor(self, links: Links, terms: [Term]) -> Solver {
 fn Information.factor_tiers(self, links: Links) -> Solver {
   var totals = List.filled(@item_count, 0.0)
   for weight in @weights {
-    totals[weight.pairing.first] += weight.lead
-    totals[weight.pairing.second] += weight.lead
+    totals[weight.pairing.first] += weight.of_lead()
+    totals[weight.pairing.second] += weight.of_lead()
   }
 
   // The best known item goes last, where it's held still. Measuring all the others from one that's
@@ -90,7 +112,7 @@ fn Information.factor_tiers(self, links: Links) -> Solver {
   var matrices = tiers.map(items => Laplacian.new(items.size))
   for weight in @weights {
     Pairing { first, second, .. } = weight.pairing
-    matrices[links.tier_of[first]].link(row_of[first], row_of[second], weight.lead)
+    matrices[links.tier_of[first]].link(row_of[first], row_of[second], weight.of_lead())
   }
 
   var blocks = List<Block>()

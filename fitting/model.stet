@@ -75,6 +75,18 @@ pub fn Sample.new(matchup: Matchup, terms: [Term]) -> Sample {
   }
 }
 
+// A number for the log-odds between each pair of outcomes.
+pub data ByOdds { first_second: F64, first_tie: F64, second_tie: F64 }
+
+// How hard the results pull each of the log-odds upward from what these chances make it.
+pub fn Sample.pulls(self, chance: ByOutcome) -> ByOdds {
+  ByOdds {
+    first_second: @counts.first * chance.second - @counts.second * chance.first,
+    first_tie: @counts.first * chance.tie - @counts.tie * chance.first,
+    second_tie: @counts.second * chance.tie - @counts.tie * chance.second,
+  }
+}
+
 // The best fit in which all the items are equal. With no ties, its tie term is minus infinity.
 pub fn Parameters.all_equal(item_count: Size, samples: [Sample]) -> Parameters {
   ties = math.sum_of(samples, sample => sample.counts.tie)
@@ -122,20 +134,19 @@ pub fn Parameters.log_likelihood(self, samples: [Sample]) -> F64 {
 pub fn Parameters.gradient(self, samples: [Sample]) -> Parameters {
   var sums = List.filled(@strengths.size, CarefulSum {}), order = CarefulSum {}, tie = CarefulSum {}
   for sample in samples {
-    Sample { pairing, counts } = sample
-    chance = @chances(pairing)
+    pairing = sample.pairing
+    pulls = sample.pulls(@chances(pairing))
 
-    // No chance is subtracted from 1, which would round a small one away.
-    excess = counts.first * (chance.second + chance.tie / 2.0)
-      - counts.second * (chance.first + chance.tie / 2.0)
-      + counts.tie * (chance.second - chance.first) / 2.0
+    // The pulls are added separately, so that rounding a strong one can't push the fit in a
+    // direction that only a weak one resists.
+    for pull in [pulls.first_second, pulls.first_tie / 2.0, -pulls.second_tie / 2.0] {
+      sums[pairing.first].add(pull)
+      sums[pairing.second].add(-pull)
+      if pairing.is_ordered { order.add(pull) }
+    }
 
-    sums[pairing.first].add(excess)
-    sums[pairing.second].add(-excess)
-    if pairing.is_ordered { order.add(excess) }
-    tie.add(
-      counts.tie * (chance.first + chance.second) - (counts.first + counts.second) * chance.tie
-    )
+    tie.add(-pulls.first_tie)
+    tie.add(-pulls.second_tie)
   }
 
   Parameters { strengths: sums.map(sum => sum.total()), order: order.total(), tie: tie.total() }

@@ -11,11 +11,9 @@ const max_steps = 1000
 // The search ends after a step whose length, in standard errors, has a square below this.
 const tolerance = 1e-13
 
-// A step leans on no sample less than this, or rounding alone could send a barely known item far.
-const least_step_weight = 1e-13
-
-// This only stands in for a weight that has underflowed, and gives a standard error of about 1e100.
-const least_final_weight = 1e-200
+// Far from the peak, a plain step can throw an item with few results a long way off. So the first
+// steps are damped, and then less for as long as they succeed.
+const most_damping = 0.1
 
 // Each tier's strengths have a mean of 0.
 pub data Solution { parameters: Parameters, covariance: Covariance }
@@ -25,28 +23,35 @@ pub fn most_likely(samples: [Sample], links: Links, terms: [Term]) -> Solution? 
   var parameters =
     try climb(Parameters.all_equal(links.tier_of.size, samples), samples, links, terms)
   parameters.center(links)
-  solver = Information.new(parameters, samples, least_final_weight).factor(links, terms)
+  solver = Information.new(parameters, samples, 0.0).factor(links, terms)
   Solution { parameters, covariance: solver.covariance(links) }
 }
 
 fn climb(take start: Parameters, samples: [Sample], links: Links, terms: [Term]) -> Parameters? {
-  var parameters = take start
+  var parameters = take start, damping = most_damping
   for _ in 0..max_steps {
     gradient = parameters.gradient(samples)
-    solver = Information.new(parameters, samples, least_step_weight).factor(links, terms)
-    step = solver.solve(gradient)
+    step = Information.new(parameters, samples, damping).factor(links, terms).solve(gradient)
     squared_length = step.dot(gradient)
     if not squared_length.is_finite() { return none }
-    parameters = advanced(parameters, step, samples)
-    if squared_length < tolerance { return parameters }
+    scale = improving_scale(parameters, step, samples)
+    parameters.add_scaled(step, scale)
+    if squared_length < tolerance and damping == 0.0 { return parameters }
+    damping = if scale < 1.0 {
+      most_damping
+    } else if squared_length < 1e-6 {
+      0.0
+    } else {
+      damping / 4.0
+    }
   }
 
   none
 }
 
-// Takes the step, or halves it until it's an improvement. In this model a Newton step that changes
-// no odds by more than a factor of e is always one, even if the gain is too small to measure.
-fn advanced(parameters: Parameters, step: Parameters, samples: [Sample]) -> Parameters {
+// Halves a step until it's an improvement. In this model a Newton step that changes no odds by more
+// than a factor of e is always one, even if the gain is too small to measure.
+fn improving_scale(parameters: Parameters, step: Parameters, samples: [Sample]) -> F64 {
   var largest_change = 0.0
   for sample in samples {
     largest_change = max(largest_change, step.lead(sample.pairing).abs())
@@ -63,7 +68,7 @@ fn advanced(parameters: Parameters, step: Parameters, samples: [Sample]) -> Para
     }
   }
 
-  moved(parameters, step, scale)
+  scale
 }
 
 fn moved(parameters: Parameters, step: Parameters, scale: F64) -> Parameters {

@@ -1,0 +1,98 @@
+// Results that strain the arithmetic.
+
+import bradleyterry { Comparison, Outcome, Ranking, fit, in_order, tallies, tie, win }
+import ./helpers { Drawn, comparisons_of, strength_of }
+
+const most: u32 = 4_294_967_295
+
+// At the peak of the likelihood, each item is expected to score what it did, with half for a tie.
+fn expect_at_peak(comparisons: [Comparison<Int>]) {
+  ranking = fit(comparisons)
+  var excess = Map<Int, F64>()
+  for c in comparisons {
+    some(:chances(chances)) = ranking.predict(c.first, c.second, c.is_ordered) else continue
+    score = match c.outcome {
+      :first_won => 1.0
+      :second_won => 0.0
+      :tie => 0.5
+    }
+
+    difference = F64(c.count) * (score - chances.first_wins - (chances.tie else 0.0) / 2.0)
+    excess.get_or_insert(c.first, 0.0) += difference
+    excess.get_or_insert(c.second, 0.0) -= difference
+    error = ranking.lead(c.first, c.second)?.standard_error else panic("they're in one tier")
+    expect error > 0.0 and error.is_finite()
+  }
+
+  for item, tally in tallies(comparisons) {
+    games = F64(tally.wins + tally.losses + tally.ties)
+    expect (excess.get(item) else 0.0).abs() < 1e-9 + 1e-12 * games
+  }
+}
+
+test "counts of 1 can be mixed with counts in the billions" (drawn: List<Drawn>) {
+  var comparisons = comparisons_of(drawn)
+  for edit c in comparisons { c.count = [1, most, 1, 1000, 123_456_789][Int(c.count) % 5] }
+  expect_at_peak(comparisons)
+}
+
+test "billions of wins and ties don't drown the one result that limits the tie term" {
+  expect_at_peak([
+    in_order(2, 0, :tie, 13),
+    in_order(2, 1, :first_won, most),
+    in_order(2, 0, :first_won, 86_866_852),
+    in_order(0, 1, :first_won),
+    in_order(2, 1, :tie, 1_355_822_559),
+    in_order(2, 0, :tie, 7),
+    win(2, 1, 558_011),
+  ])
+}
+
+// Each of the items from 0 to 59 beats the next at odds of a million to 1.
+fn steep_ladder() -> List<Comparison<Int>> {
+  var comparisons = List<Comparison<Int>>()
+  for item in 0..60 {
+    comparisons.extend([win(item, item + 1, 1_000_000), win(item + 1, item)])
+  }
+
+  comparisons
+}
+
+test "an upset whose chance is too small for a float is still fitted" {
+  comparisons = steep_ladder() + [win(60, 0)]
+  expect_at_peak(comparisons)
+  expect fit(comparisons).most_surprising(1)[0].comparison == win(60, 0)
+}
+
+test "a pair that could be anywhere on a ladder doesn't blur what is known" {
+  pair = [
+    in_order(100, 101, :first_won, 8),
+    in_order(100, 101, :second_won, 1),
+    in_order(101, 100, :first_won, 3),
+    in_order(101, 100, :second_won, 6),
+  ]
+
+  ranking = fit(steep_ladder() + pair + [win(0, 100), win(101, 60)])
+  expect (ranking.lead(100, 30)?.standard_error else 0.0) > 1e5
+  expect (ranking.lead(0, 1)?.standard_error else 0.0).is_near(1.0, 1e-6)
+
+  :estimated(advantage) = ranking.order_advantage else panic("it wasn't estimated")
+  error = (1.0 / 8.0 + 1.0 + 1.0 / 3.0 + 1.0 / 6.0).sqrt() / 2.0
+  expect advantage.value.is_near(2.0.ln(), 1e-6) and advantage.standard_error.is_near(error, 1e-6)
+}
+
+// Undamped steps never settled on these. Each word is two items, an outcome and a count.
+test "an item with few results isn't thrown off by those with billions" {
+  text = """
+    12,5,0,1 6,2,1,1 1,9,2,44 3,13,0,5 5,3,1,4294967295 12,7,2,1 3,13,1,2 11,1,0,187375802
+    12,6,2,1 12,6,2,1 5,13,0,739 7,12,0,1 10,1,1,364 14,2,2,4294967295 10,14,1,16099279 4,2,0,1
+    12,11,2,1 4,3,1,1 11,4,1,1 10,2,0,1 14,10,0,1 13,10,1,453783 4,5,1,1 11,6,2,4294967295
+    3,6,2,4294967295 11,12,1,4294967295 11,5,1,1387 1,6,0,1 11,6,0,1 14,12,1,1 2,11,2,3448840
+    10,8,0,1 4,12,0,1 9,6,0,4294967295
+    """
+
+  expect_at_peak(text.words().map(word => {
+    numbers = word.split(',').map(number => number.to_int() else panic("it isn't a number"))
+    in_order(numbers[0], numbers[1], Outcome.all[numbers[2]], u32(numbers[3]))
+  }))
+}
