@@ -69,6 +69,66 @@ fn Information.length(self, direction: Parameters) -> F64 {
   square.sqrt()
 }
 
+fn Information.diagonal(self) -> Parameters {
+  var diagonal = Parameters.zeros(@item_count)
+  for weight in @weights {
+    diagonal.strengths[weight.pairing.first] += weight.of_lead()
+    diagonal.strengths[weight.pairing.second] += weight.of_lead()
+    if weight.pairing.is_ordered { diagonal.order += weight.of_lead() }
+    diagonal.tie += weight.first_tie + weight.second_tie
+  }
+
+  diagonal
+}
+
+// Solves the matrix roughly, by conjugate gradients, which is far quicker than factoring a large
+// tier. It gives up once it has taken about as long as factoring would.
+pub fn Information.solve_roughly(
+  self,
+  target: Parameters,
+  links: Links,
+  terms: [Term],
+) -> Parameters? {
+  factoring_work = math.sum_of(links.tiers, items => F64(items.size).powi(3))
+  max_passes = (factoring_work / F64(200 * (@weights.size + @item_count))).to_int_clamped(0)
+  if max_passes == 0 { return none }
+
+  diagonal = @diagonal()
+  var solution = Parameters.zeros(@item_count), residual = copy target
+  var direction = divided(residual, diagonal, terms), remaining = residual.dot(direction)
+  goal = remaining * 1e-12
+  for _ in 0..max_passes {
+    if remaining <= goal { return solution }
+    product = @times(direction)
+    curvature = direction.dot(product)
+    if not (curvature > 0.0) { return none }
+    solution.add_scaled(direction, remaining / curvature)
+    residual.add_scaled(product, -remaining / curvature)
+
+    var next = divided(residual, diagonal, terms)
+    next_remaining = residual.dot(next)
+    next.add_scaled(direction, next_remaining / remaining)
+    (direction, remaining) = (next, next_remaining)
+  }
+
+  none
+}
+
+// What isn't fitted stays at 0: an item that's alone in its tier, and a term that isn't in `terms`.
+fn divided(residual: Parameters, diagonal: Parameters, terms: [Term]) -> Parameters {
+  Parameters {
+    strengths: List.filled_by(diagonal.strengths.size, item => {
+      if diagonal.strengths[item] > 0.0 {
+        residual.strengths[item] / diagonal.strengths[item]
+      } else {
+        0.0
+      }
+    }),
+    order: if terms.has(:order) { residual.order / diagonal.order } else { 0.0 },
+    tie: if terms.has(:tie) { residual.tie / diagonal.tie } else { 0.0 },
+  }
+}
+
 // A tier's items, in the order of the rows of its factor.
 type Block { items: List<Int>, factor: Factor }
 
@@ -95,11 +155,7 @@ pub fn Information.factor(self, links: Links, terms: [Term]) -> Solver {
 }
 
 fn Information.factor_tiers(self, links: Links) -> Solver {
-  var totals = List.filled(@item_count, 0.0)
-  for weight in @weights {
-    totals[weight.pairing.first] += weight.of_lead()
-    totals[weight.pairing.second] += weight.of_lead()
-  }
+  totals = @diagonal().strengths
 
   // The best known item goes last, where it's held still. Measuring all the others from one that's
   // barely known would lose their differences in rounding.

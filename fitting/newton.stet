@@ -5,10 +5,10 @@ import ./information { Covariance, Information }
 import ./links { Links }
 import ./model { Parameters, Sample, Term }
 
-// Ordinary results take fewer than 10 steps. This only keeps rounding from causing an endless loop.
+// Ordinary results take about 10 steps. This only keeps rounding from causing an endless loop.
 const max_steps = 1000
 
-// The search ends after a step whose length, in standard errors, has a square below this.
+// The search ends at a step whose length, in standard errors, has a square below this.
 const tolerance = 1e-13
 
 // Far from the peak, a plain step can throw an item with few results a long way off. So the first
@@ -20,33 +20,44 @@ pub data Solution { parameters: Parameters, covariance: Covariance }
 
 // Returns none if rounding kept the search from settling.
 pub fn most_likely(samples: [Sample], links: Links, terms: [Term]) -> Solution? {
-  var parameters =
-    try climb(Parameters.all_equal(links.tier_of.size, samples), samples, links, terms)
-  parameters.center(links)
-  solver = Information.new(parameters, samples, 0.0).factor(links, terms)
-  Solution { parameters, covariance: solver.covariance(links) }
-}
-
-fn climb(take start: Parameters, samples: [Sample], links: Links, terms: [Term]) -> Parameters? {
-  var parameters = take start, damping = most_damping
+  var parameters = Parameters.all_equal(links.tier_of.size, samples)
+  var damping = most_damping, seems_settled = false
   for _ in 0..max_steps {
     gradient = parameters.gradient(samples)
-    step = Information.new(parameters, samples, damping).factor(links, terms).solve(gradient)
+    information = Information.new(parameters, samples, damping)
+
+    // Only an exact solve can confirm the peak, and its factors also give the covariance.
+    rough_step = if seems_settled {
+      none
+    } else {
+      information.solve_roughly(gradient, links, terms)
+    }
+
+    step = rough_step else {
+      solver = information.factor(links, terms)
+      exact_step = solver.solve(gradient)
+      if seems_settled and exact_step.dot(gradient) < tolerance {
+        parameters.center(links)
+        return Solution { parameters, covariance: solver.covariance(links) }
+      }
+
+      exact_step
+    }
+
     squared_length = step.dot(gradient)
     if not squared_length.is_finite() { return none }
     scale = improving_scale(parameters, step, samples)
     parameters.add_scaled(step, scale)
-    if squared_length < tolerance and damping == 0.0 { return parameters }
-    damping = if scale < 1.0 {
-      most_damping
-    } else if squared_length < 1e-6 {
-      0.0
-    } else {
-      damping / 4.0
-    }
+    seems_settled = damping == 0.0 and squared_length < tolerance
+    damping = next_damping(damping, scale, squared_length)
   }
 
   none
+}
+
+fn next_damping(damping: F64, scale: F64, squared_length: F64) -> F64 {
+  if squared_length < 1e-6 { return 0.0 }
+  if scale < 1.0 { most_damping } else { damping / 4.0 }
 }
 
 // Halves a step until it's an improvement. In this model a Newton step that changes no odds by more
