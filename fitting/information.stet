@@ -27,23 +27,24 @@ fn Weight.changes(self, direction: Parameters) -> (F64, F64, F64) {
 pub type Information { item_count: Size, weights: List<Weight> }
 
 // With a `damping` of 0, this is the true matrix. Otherwise each weight grows with the pull on it,
-// so that a step changes no log-odds by much more than 1 / damping.
+// so that at a damping of 1, a step changes a lead by little more than 10 plus its own size.
 pub fn Information.new(parameters: Parameters, samples: [Sample], damping: F64) -> Information {
   weights = samples.map(sample => {
     chance = parameters.chances(sample.pairing)
     (count, pulls) = (sample.counts.total(), sample.pulls(chance))
+    stiffness = damping / (10.0 + parameters.lead(sample.pairing).abs())
     Weight {
       pairing: sample.pairing,
-      first_second: count * chance.first * chance.second + padding(pulls.first_second, damping),
-      first_tie: count * chance.first * chance.tie + padding(pulls.first_tie, damping),
-      second_tie: count * chance.second * chance.tie + padding(pulls.second_tie, damping),
+      first_second: count * chance.first * chance.second + padding(pulls.first_second, stiffness),
+      first_tie: count * chance.first * chance.tie + padding(pulls.first_tie, stiffness),
+      second_tie: count * chance.second * chance.tie + padding(pulls.second_tie, stiffness),
     }
   })
 
   Information { item_count: parameters.strengths.size, weights }
 }
 
-fn padding(pull: F64, damping: F64) -> F64 { least_weight + damping * pull.abs() }
+fn padding(pull: F64, stiffness: F64) -> F64 { least_weight + stiffness * pull.abs() }
 
 fn Information.times(self, direction: Parameters) -> Parameters {
   var product = Parameters.zeros(@item_count)

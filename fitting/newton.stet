@@ -11,17 +11,13 @@ const max_steps = 1000
 // The search ends at a step whose length, in standard errors, has a square below this.
 const tolerance = 1e-13
 
-// Far from the peak, a plain step can throw an item with few results a long way off. So the first
-// steps are damped, and then less for as long as they succeed.
-const most_damping = 0.1
-
 // Each tier's strengths have a mean of 0.
 pub data Solution { parameters: Parameters, covariance: Covariance }
 
 // Returns none if rounding kept the search from settling.
 pub fn most_likely(samples: [Sample], links: Links, terms: [Term]) -> Solution? {
   var parameters = Parameters.all_equal(links.tier_of.size, samples)
-  var damping = most_damping, seems_settled = false
+  var damping = 1.0, seems_settled = false
   for _ in 0..max_steps {
     gradient = parameters.gradient(samples)
     information = Information.new(parameters, samples, damping)
@@ -49,15 +45,17 @@ pub fn most_likely(samples: [Sample], links: Links, terms: [Term]) -> Solution? 
     scale = improving_scale(parameters, step, samples)
     parameters.add_scaled(step, scale)
     seems_settled = damping == 0.0 and squared_length < tolerance
-    damping = next_damping(damping, scale, squared_length)
+    damping = next_damping(scale, squared_length)
   }
 
   none
 }
 
-fn next_damping(damping: F64, scale: F64, squared_length: F64) -> F64 {
+// Far from the peak, a plain step can throw an item with few results a long way off, and still gain
+// more than that loses. So steps are damped until they're short, and after one that had to be cut.
+fn next_damping(scale: F64, squared_length: F64) -> F64 {
   if squared_length < 1e-6 { return 0.0 }
-  if scale < 1.0 { most_damping } else { damping / 4.0 }
+  if scale < 1.0 { 1.0 } else { min(squared_length / 1000.0, 1.0) }
 }
 
 // Halves a step until it's an improvement. In this model a Newton step that changes no odds by more

@@ -1,6 +1,7 @@
 // Results that strain the arithmetic.
 
 import bradleyterry { Comparison, Outcome, Ranking, fit, in_order, tallies, tie, win }
+import random
 import ./helpers { Drawn, comparisons_of, strength_of }
 
 const most: u32 = 4_294_967_295
@@ -95,4 +96,36 @@ test "an item with few results isn't thrown off by those with billions" {
     numbers = word.split(',').map(number => number.to_int() else panic("it isn't a number"))
     in_order(numbers[0], numbers[1], Outcome.all[numbers[2]], u32(numbers[3]))
   }))
+}
+
+// Sparse results among 200 items, with counts of every size.
+fn tangle(seed: Int) -> List<Comparison<Int>> {
+  var rng = random.new(seed)
+  outcomes = rng.between(2, 3)
+  ordered_share = rng.float() * F64(rng.below(2))
+  List.filled_by(rng.between(200, 603), _ => {
+    first = rng.below(200)
+    second = (first + rng.between(1, 1 + seed % 40)) % 200
+    count = if rng.chance(0.4) {
+      1
+    } else if rng.chance(0.3) {
+      Int(most)
+    } else {
+      max(1, rng.below(1 << rng.between(1, 32)))
+    }
+
+    Comparison {
+      first,
+      second,
+      outcome: Outcome.all[rng.below(outcomes)],
+      is_ordered: rng.chance(ordered_share),
+      count: u32(count),
+    }
+  })
+}
+
+// This one never settled when the damping fell after every step that succeeded.
+test "a large tangle of results settles" {
+  set_time_limit(120s)
+  expect_at_peak(tangle(287))
 }
