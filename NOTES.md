@@ -17,3 +17,18 @@
 4. No other strengths would make my results more likely, and their standard errors are honest.
 5. An order advantage or a chance of a tie is only given if my results determine it.
 6. The chances for a pair add up to 1, and the surprises are the results with the least chance.
+
+## Other rules
+- A comparison with a count of 0 names its items, and doesn't link them.
+- Pools are listed as they first appear in the input. So are tiers of one level, and items of one rank.
+- Strengths within 1e-9 of each other share a rank, and the ranks after them are skipped, as in 1, 1, 3.
+- A win over a lower tier counts in the tallies, and not in any strength or the order advantage.
+- All the pools share one order advantage and one tie term. Fit pools separately if they shouldn't.
+- If the results would limit either the order advantage or the tie term but not both at once, the
+  order advantage is kept, and ties count as halves.
+- If no order advantage was fitted, `predict` gives the same chances whichever item comes first.
+- A standard error stops growing at about a million, where it only says that nothing is known. One
+  such item inflates the errors of its whole tier, since they're measured from the tier's mean, but
+  not those that `lead` gives for other pairs.
+- Surprises are listed one for each comparison, by the chance of its outcome happening once. Equal
+  chances keep the input's order. Wins over a lower tier, and ties that count as halves, are left out.
