@@ -118,38 +118,47 @@ pub fn Parameters.chances(self, pairing: Pairing) -> ByOutcome {
   ByOutcome { first: ratio.first / total, second: ratio.second / total, tie: ratio.tie / total }
 }
 
-pub fn Parameters.log_likelihood(self, samples: [Sample]) -> F64 {
-  math.sum_of(samples, sample => {
-    (counts, logs) = (sample.counts, @exponents(sample.pairing))
-    from_ties = if counts.tie > 0.0 { counts.tie * logs.tie } else { 0.0 }
-    counts.first * logs.first
-      + counts.second * logs.second
-      + from_ties
-      - counts.total() * logs.exp().total().ln()
-  })
-}
-
 // The gradient of the log-likelihood. For each item, that's its score less its expected score, with
 // a tie worth half a win.
 pub fn Parameters.gradient(self, samples: [Sample]) -> Parameters {
   var sums = List.filled(@strengths.size, CarefulSum {}), order = CarefulSum {}, tie = CarefulSum {}
   for sample in samples {
     pairing = sample.pairing
-    pulls = sample.pulls(@chances(pairing))
-
-    // The pulls are added separately, so that rounding a strong one can't push the fit in a
-    // direction that only a weak one resists.
-    for pull in [pulls.first_second, pulls.first_tie / 2.0, -pulls.second_tie / 2.0] {
-      sums[pairing.first].add(pull)
-      sums[pairing.second].add(-pull)
-      if pairing.is_ordered { order.add(pull) }
+    for outcome in sample.unlikely_outcomes(@chances(pairing)) {
+      // The exact count is added apart from the expected one, so that rounding can't push the fit
+      // in a direction that only a weak result resists.
+      for amount in [outcome.count, -sample.counts.total() * outcome.chance] {
+        sums[pairing.first].add(outcome.per_lead * amount)
+        sums[pairing.second].add(-outcome.per_lead * amount)
+        if pairing.is_ordered { order.add(outcome.per_lead * amount) }
+        tie.add(outcome.per_tie * amount)
+      }
     }
-
-    tie.add(-pulls.first_tie)
-    tie.add(-pulls.second_tie)
   }
 
   Parameters { strengths: sums.map(sum => sum.total()), order: order.total(), tie: tie.total() }
+}
+
+// One outcome of a sample, and how fast its log-odds grow with the lead and with the tie term.
+type Slopes { count: F64, chance: F64, per_lead: F64, per_tie: F64 }
+
+fn Slopes.against(self, other: Slopes) -> Slopes {
+  Slopes { ..self, per_lead: @per_lead - other.per_lead, per_tie: @per_tie - other.per_tie }
+}
+
+// The two outcomes other than the likeliest, with their odds against it. The likeliest is left out,
+// since a chance that's near 1 has lost the digits that matter.
+fn Sample.unlikely_outcomes(self, chance: ByOutcome) -> [Slopes; 2] {
+  first = Slopes { count: @counts.first, chance: chance.first, per_lead: 0.5, per_tie: 0.0 }
+  second = Slopes { count: @counts.second, chance: chance.second, per_lead: -0.5, per_tie: 0.0 }
+  tie = Slopes { count: @counts.tie, chance: chance.tie, per_lead: 0.0, per_tie: 1.0 }
+  if chance.tie > max(chance.first, chance.second) {
+    [first.against(tie), second.against(tie)]
+  } else if chance.first > chance.second {
+    [second.against(first), tie.against(first)]
+  } else {
+    [first.against(second), tie.against(second)]
+  }
 }
 
 // A sum that keeps its rounding error. Near the best fit, an item's terms cancel, and they may be

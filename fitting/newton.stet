@@ -33,7 +33,6 @@ pub fn most_likely(samples: [Sample], links: Links, terms: [Term]) -> Solution? 
       solver = information.factor(links, terms)
       exact_step = solver.solve(gradient)
       if seems_settled and exact_step.dot(gradient) < tolerance {
-        parameters.center(links)
         return Solution { parameters, covariance: solver.covariance(links) }
       }
 
@@ -44,22 +43,27 @@ pub fn most_likely(samples: [Sample], links: Links, terms: [Term]) -> Solution? 
     if not squared_length.is_finite() { return none }
     scale = improving_scale(parameters, step, samples)
     parameters.add_scaled(step, scale)
+
+    // A whole tier can drift so far from 0 that its leads would be lost in rounding.
+    parameters.center(links)
     seems_settled = damping == 0.0 and squared_length < tolerance
-    damping = next_damping(scale, squared_length)
+    damping = next_damping(damping, scale, squared_length)
   }
 
   none
 }
 
 // Far from the peak, a plain step can throw an item with few results a long way off, and still gain
-// more than that loses. So steps are damped until they're short, and after one that had to be cut.
-fn next_damping(scale: F64, squared_length: F64) -> F64 {
+// more than that loses. But damping slows the items that large counts pull both ways to a crawl. So
+// it rises after a step that had to be cut, falls after one that didn't, and ends near the peak.
+fn next_damping(damping: F64, scale: F64, squared_length: F64) -> F64 {
   if squared_length < 1e-6 { return 0.0 }
-  if scale < 1.0 { 1.0 } else { min(squared_length / 1000.0, 1.0) }
+  if scale < 1.0 { min(max(damping, 1e-9) * 2.0 / scale, 1.0) } else { damping / 4.0 }
 }
 
-// Halves a step until it's an improvement. In this model a Newton step that changes no odds by more
-// than a factor of e is always one, even if the gain is too small to measure.
+// Halves a step until the likelihood is still rising at its end. Comparing likelihoods would let an
+// item jump back and forth over its peak for a tiny gain, and large counts would round small gains
+// away. In this model a Newton step that changes no odds by more than a factor of e always gains.
 fn improving_scale(parameters: Parameters, step: Parameters, samples: [Sample]) -> F64 {
   var largest_change = 0.0
   for sample in samples {
@@ -69,12 +73,9 @@ fn improving_scale(parameters: Parameters, step: Parameters, samples: [Sample]) 
   largest_change += step.tie.abs()
 
   var scale = 1.0
-  if largest_change > 1.0 {
-    before = parameters.log_likelihood(samples)
-    while scale * largest_change > 1.0
-        and moved(parameters, step, scale).log_likelihood(samples) <= before {
-      scale /= 2.0
-    }
+  while scale * largest_change > 1.0
+      and moved(parameters, step, scale).gradient(samples).dot(step) < 0.0 {
+    scale /= 2.0
   }
 
   scale

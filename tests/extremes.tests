@@ -2,14 +2,15 @@
 
 import bradleyterry { Comparison, Outcome, Ranking, fit, in_order, tallies, tie, win }
 import random
-import ./helpers { Drawn, comparisons_of, strength_of }
+import ./helpers { Drawn, comparisons_of, numbered_results }
 
 const most: u32 = 4_294_967_295
 
 // At the peak of the likelihood, each item is expected to score what it did, with half for a tie.
+// So are the items that came first, if that was fitted, and there are as many ties as expected.
 fn expect_at_peak(comparisons: [Comparison<Int>]) {
   ranking = fit(comparisons)
-  var excess = Map<Int, F64>()
+  var excess = Map<Int, F64>(), first_excess = 0.0, tie_excess = 0.0
   for c in comparisons {
     some(:chances(chances)) = ranking.predict(c.first, c.second, c.is_ordered) else continue
     score = match c.outcome {
@@ -21,6 +22,11 @@ fn expect_at_peak(comparisons: [Comparison<Int>]) {
     difference = F64(c.count) * (score - chances.first_wins - (chances.tie else 0.0) / 2.0)
     excess.get_or_insert(c.first, 0.0) += difference
     excess.get_or_insert(c.second, 0.0) -= difference
+    if c.is_ordered { first_excess += difference }
+    if chances.tie is some(chance) {
+      tie_excess += F64(c.count) * (F64(Int(c.outcome == :tie)) - chance)
+    }
+
     error = ranking.lead(c.first, c.second)?.standard_error else panic("they're in one tier")
     expect error > 0.0 and error.is_finite()
   }
@@ -29,6 +35,10 @@ fn expect_at_peak(comparisons: [Comparison<Int>]) {
     games = F64(tally.wins + tally.losses + tally.ties)
     expect (excess.get(item) else 0.0).abs() < 1e-9 + 1e-12 * games
   }
+
+  tolerance = 1e-9 + 1e-12 * F64(comparisons.sum(c => Int(c.count)))
+  if ranking.order_advantage is :estimated(_) { expect first_excess.abs() < tolerance }
+  expect tie_excess.abs() < tolerance
 }
 
 test "counts of 1 can be mixed with counts in the billions" (drawn: List<Drawn>) {
@@ -128,4 +138,43 @@ fn tangle(seed: Int) -> List<Comparison<Int>> {
 test "a large tangle of results settles" {
   set_time_limit(120s)
   expect_at_peak(tangle(287))
+}
+
+// This never settled when any gain in likelihood was enough to accept a step.
+test "an item doesn't jump back and forth over its peak" {
+  (b, c, d, e, f) = (1, 2, 3, 4, 5)
+  expect_at_peak([
+    in_order(f, c, :first_won),
+    in_order(f, e, :second_won),
+    win(c, b, 1_000_000),
+    in_order(f, d, :tie, 2),
+    win(c, e, most),
+    in_order(c, f, :tie, 2),
+    in_order(c, b, :second_won, most),
+    in_order(d, c, :second_won, 1000),
+  ])
+}
+
+// This never settled when the gradient was worked out from the likeliest outcome's chance.
+test "rounding in a chance near 1 doesn't keep an item moving" {
+  text = """
+    3<7!*2 13<7! 8<7!*most 14<12!*most 14<7! 14<0!*2 3>4!*most 4=5! 11<7!*1000 1=6! 12>7!*1000
+    5<11!*1000 9<14!*1000000 14<11!*2 9=2! 11=3!*1000000 13>11!*1000000 12>5! 3<14!*1000
+    3<9!*1000000 13>14! 10=14! 6=7!*1000000 5=4!*most 14=3!*most 4=11!*1000 2=14!*1000 7>4!
+    6<3!*most 14=12!*1000000 5<1!*1000000 4<6!*1000 14<8!*1000000 10=12! 14>12! 3=12!*2 5>12!*most
+    9=4! 5<8! 4<1! 12>5!*1000000
+    """
+
+  expect_at_peak(numbered_results(text))
+}
+
+// This never settled when the strengths were only centered at the end.
+test "a tier doesn't drift so far that its leads are rounded" {
+  text = """
+    12=0! 5=6*most 12>0 4<5!*most 12<0! 10=11! 11=12! 9=10!*most 12=0! 9=10! 12<0 12<0!*most 2<3!
+    2>3!*most 1=2*most 0<1! 7=8!*most 2<3! 9=10! 8>9! 11=12*most 6<7 1>2 7<8! 5<6 8<9!*most
+    2<3!*most 3<4 3=4!*most 9>10*most 5>6! 0<1 2=3! 1<2 10=11! 12=0!*most 9<10!*most 9<10!
+    """
+
+  expect_at_peak(numbered_results(text))
 }

@@ -21,14 +21,38 @@ pub fn results(text: Str) -> List<Comparison<Text>> {
   text.words().map(word => Comparison<Text> {
     first: word[..1],
     second: word[2..3],
-    outcome: match word[1] {
-      '>' => :first_won
-      '<' => :second_won
-      else => :tie
-    },
+    outcome: outcome_of(word[1]),
     is_ordered: word.ends_with("!"),
   })
 }
+
+// Like `results`, for items that are numbers. A result may end with a count, as in "3>12!*1000",
+// and "*most" is the largest count.
+pub fn numbered_results(text: Str) -> List<Comparison<Int>> {
+  text.words().map(word => {
+    (result, count) = word.cut('*')
+    at = result.find_in(signs) else panic("it has no outcome")
+    Comparison<Int> {
+      first: number(result[..at]),
+      second: number(result[at + 1..].trim_suffix("!")),
+      outcome: outcome_of(result[at]),
+      is_ordered: result.ends_with("!"),
+      count: u32(number((count else "1").replace("most", "4294967295"))),
+    }
+  })
+}
+
+const signs = ascii_set("<=>")
+
+fn outcome_of(sign: u8) -> Outcome {
+  match sign {
+    '>' => :first_won
+    '<' => :second_won
+    else => :tie
+  }
+}
+
+fn number(text: Str) -> Int { text.to_int() else panic("it isn't a number") }
 
 pub data Place { pool: Int, tier: Int, level: Int }
 
