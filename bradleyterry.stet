@@ -13,6 +13,10 @@ import ./fitting/support { Cycles, OrderSupport, TieSupport }
 // The graph library takes 2^30 nodes or edges, and a comparison can add two of each.
 pub const max_comparisons = 1 << 29
 
+// Ordinary results take about 10 steps to fit. This only keeps rounding from causing an endless
+// loop.
+const max_steps = 1000
+
 pub type Problem =
   // The comparison at this index has the same item on both sides, which is usually a slip in the
   // data.
@@ -46,7 +50,13 @@ pub fn fit<Item: Key + Copy + Owned>(comparisons: [Comparison<Item>]) -> Ranking
 
   if comparisons.size > max_comparisons { fail :too_many_comparisons }
   if comparisons.find_where(c => c.first == c.second) is some(at) { fail :compared_with_itself(at) }
+  fit_within(comparisons, max_steps)
+}
 
+fn fit_within<Item: Key + Copy + Owned>(
+  comparisons: [Comparison<Item>],
+  step_limit: Size,
+) -> Ranking<Item> fails Problem {
   items = tallies(comparisons)
   numbered =
     comparisons.map(c => c.renamed(item => items.position(item) else panic("it was tallied")))
@@ -66,7 +76,7 @@ pub fn fit<Item: Key + Copy + Owned>(comparisons: [Comparison<Item>]) -> Ranking
   if tie_support is :determined { terms.push(:tie) }
 
   samples = inside_tiers.map(matchup => Sample.new(matchup, terms))
-  solution = newton.most_likely(samples, links, terms) else fail :did_not_converge
+  solution = newton.most_likely(samples, links, terms, step_limit) else fail :did_not_converge
   Ranking {
     pools: arrange(items, links, solution),
     order_advantage: order_advantage_of(solution, order_support),

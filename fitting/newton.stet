@@ -5,17 +5,14 @@ import ./information { Covariance, Information }
 import ./links { Links }
 import ./model { Parameters, Sample, Term }
 
-// Ordinary results take about 10 steps. This only keeps rounding from causing an endless loop.
-const max_steps = 1000
-
 // The search ends at a step whose length, in standard errors, has a square below this.
 const tolerance = 1e-13
 
 // Each tier's strengths have a mean of 0.
 pub data Solution { parameters: Parameters, covariance: Covariance }
 
-// Returns none if rounding kept the search from settling.
-pub fn most_likely(samples: [Sample], links: Links, terms: [Term]) -> Solution? {
+// Returns none if the search hasn't settled after `max_steps`.
+pub fn most_likely(samples: [Sample], links: Links, terms: [Term], max_steps: Size) -> Solution? {
   var parameters = Parameters.all_equal(links.tier_of.size, samples)
   var damping = 1.0, seems_settled = false
   for _ in 0..max_steps {

@@ -1,0 +1,20 @@
+// The search's limit on steps, which a caller can't set.
+
+import ./tests/helpers { numbered_results }
+
+test "a search that hasn't settled gives no ranking" {
+  comparisons = numbered_results("1>2*30 2>1 2>3*5 3>1")
+  expect fit_within(comparisons, each(0, 1, 4)) fails :did_not_converge
+  expect fit_within(comparisons, 15) succeeds
+}
+
+// This took 600 steps when the damping was in proportion to the last step's length.
+test "damping doesn't slow the search to a crawl" {
+  text = """
+    3<1!*1000000 8>4!*1000000 10<5!*1000000 6>1!*most 0>9!*1000000 2<5! 7<2! 2=3! 10>7!*2 4>6!*most
+    2<4!*1000000 8>9!*most 4=3! 5=6!*most 9=10!*most 1=3! 3=1!*1000 10>5! 0=5! 4<1!*most 3>1!*most
+    5>8!*2 7>1!*most 4=6! 9=2! 3>6! 7<10!*1000000 7>6!*1000000 3>9!*most 2>0!*2 0<2! 2>1!
+    """
+
+  expect fit_within(numbered_results(text), 100) succeeds
+}
