@@ -31,4 +31,5 @@
   such item inflates the errors of its whole tier, since they're measured from the tier's mean, but
   not those that `lead` gives for other pairs.
 - Surprises are listed one for each comparison, by the chance of its outcome happening once. Equal
-  chances keep the input's order. Wins over a lower tier, and ties that count as halves, are left out.
+  chances keep the input's order, and a run of chances that are each within one part in a billion of
+  the next counts as equal. Wins over a lower tier, and ties that count as halves, are left out.

@@ -82,8 +82,9 @@ fn shared_estimate(solution: Solution, term: fn(Parameters) -> F64) -> Estimate 
   }
 }
 
-// Strengths that are this close differ only by rounding.
-const rank_tolerance = 1e-9
+// Strengths that are this close differ only by rounding. So do chances, in proportion to their
+// size.
+const rounding = 1e-9
 
 fn arrange<Item: Key + Copy + Owned>(
   items: Map<Item, Tally>,
@@ -114,7 +115,7 @@ fn ranked(numbers: [Int], strengths: [F64]) -> List<(Int, Int)> {
   strongest_first = numbers.sorted_by(number => -strengths[number])
   var places = List<(Int, Int)>(), leader = 0
   for at, number in strongest_first {
-    if strengths[strongest_first[leader]] - strengths[number] > rank_tolerance { leader = at }
+    if strengths[strongest_first[leader]] - strengths[number] > rounding { leader = at }
     places.push((leader + 1, number))
   }
 

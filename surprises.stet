@@ -6,8 +6,9 @@ part of bradleyterry
 // outcome happening once, whatever its count.
 pub data Surprise<Item: Owned> { index: Int, comparison: Comparison<Item>, chance: F64 }
 
-// Returns up to `limit` results, least likely first. Those with no fitted chance are left out: a
-// win over a lower tier, and a tie that was counted as halves.
+// Returns up to `limit` results, least likely first, and in the input's order if they're equally
+// likely. Those with no fitted chance are left out: a win over a lower tier, and a tie that was
+// counted as halves.
 pub fn Ranking.most_surprising(self, limit: Size) -> List<Surprise<Item>> {
   claim result.size <= limit
 
@@ -16,12 +17,29 @@ pub fn Ranking.most_surprising(self, limit: Size) -> List<Surprise<Item>> {
     if @chance_of(comparison) is some(chance) { candidates.push((chance, index)) }
   }
 
-  candidates.sort()
-  candidates.first_items(limit).map(((chance, index)) => Surprise {
+  least_likely(candidates, limit).map(((chance, index)) => Surprise {
     index,
     comparison: @comparisons[index].renamed(number => copy @items.key_at(number)),
     chance,
   })
+}
+
+// Each candidate is a chance and an index.
+fn least_likely(take candidates: List<(F64, Int)>, limit: Size) -> List<(F64, Int)> {
+  var ordered = candidates, start = 0
+  ordered.sort()
+  while start < min(limit, ordered.size) {
+    var end = start + 1
+    while end < ordered.size and ordered[end].0 <= ordered[end - 1].0 * (1.0 + rounding) {
+      end += 1
+    }
+
+    ordered[start..end].sort_by(((_, index)) => index)
+    start = end
+  }
+
+  ordered.truncate(limit)
+  ordered
 }
 
 fn Ranking.chance_of(self, comparison: Comparison<Int>) -> F64? {
