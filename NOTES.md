@@ -21,7 +21,8 @@
 ## Other rules
 - A comparison with a count of 0 names its items, and doesn't link them.
 - Pools are listed as they first appear in the input. So are tiers of one level, and items of one rank.
-- Strengths within 1e-9 of each other share a rank, and the ranks after them are skipped, as in 1, 1, 3.
+- Strengths within 1e-9 of each other share a rank, as does a run of such strengths. The ranks after
+  them are skipped, as in 1, 1, 3.
 - A win over a lower tier counts in the tallies, and not in any strength or the order advantage.
 - All the pools share one order advantage and one tie term. Fit pools separately if they shouldn't.
 - If the results would limit either the order advantage or the tie term but not both at once, the

@@ -115,7 +115,7 @@ fn ranked(numbers: [Int], strengths: [F64]) -> List<(Int, Int)> {
   strongest_first = numbers.sorted_by(number => -strengths[number])
   var places = List<(Int, Int)>(), leader = 0
   for at, number in strongest_first {
-    if strengths[strongest_first[leader]] - strengths[number] > rounding { leader = at }
+    if at > 0 and strengths[strongest_first[at - 1]] - strengths[number] > rounding { leader = at }
     places.push((leader + 1, number))
   }
 

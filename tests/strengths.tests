@@ -35,6 +35,16 @@ test "equally strong items share a rank, in the order in which they appeared" {
     == ["1a", "1b", "3e", "4d", "4c"]
 }
 
+test "strengths within a billionth share a rank, whichever others are near them" {
+  // Each leads the next by 7.5e-10, so the first leads the last by more than a billionth.
+  (more, fewer): (u32, u32) = (4_000_000_003, 4_000_000_000)
+  ranking = fit([win(1, 2, more), win(2, 1, fewer), win(2, 3, more), win(3, 2, fewer)])
+  expect ranking.pools[0].tiers[0].standings.map(s => s.rank) == [1, 1, 1]
+
+  apart = fit([win(1, 2, more + 2), win(2, 1, fewer)])
+  expect apart.pools[0].tiers[0].standings.map(s => s.rank) == [1, 2]
+}
+
 test "an unbeaten item gets no strength, and doesn't change the others" {
   ranking = fit(results("x>a x>a a>b a>b b>a"))
   expect ranking.pools[0].tiers[0].standings[0].strength is none
