@@ -1,7 +1,7 @@
 // Checks fits against the textbook model, written as a multinomial logit with full matrices. It
 // shares no code with the package.
 
-import bradleyterry { Comparison, Outcome, Ranking, fit }
+import bradleyterry { Comparison, Outcome, Ranking, fit, in_order }
 import random
 import ./helpers { Drawn, comparisons_of, has_chain }
 
@@ -168,6 +168,18 @@ fn simulated(edit rng: random.Rng, item_count: Int, size: Size) -> List<Comparis
 test "so is the fit of a league" {
   var rng = random.new(each(1, 2))
   expect_matches(simulated(edit rng, 40, each(70, 200)), 40)
+}
+
+test "so is the fit of three leagues that share the terms, where one league beat another" {
+  var rng = random.new(each(1, 2))
+  var comparisons: List<Comparison<Int>> = [in_order(0, 8, :first_won)]
+  for start in [0, 8, 16] {
+    for c in simulated(edit rng, 8, 40) {
+      comparisons.push(Comparison { ..c, first: start + c.first, second: start + c.second })
+    }
+  }
+
+  expect_matches(comparisons, 24)
 }
 
 test "about 19 in 20 estimates are within two standard errors of the truth" {
