@@ -18,8 +18,8 @@ pub const max_comparisons = 1 << 29
 const max_steps = 1000
 
 pub type Problem =
-  // The comparison at this index has the same item on both sides, which is usually a slip in the
-  // data.
+  // The comparison at this index is the first with the same item on both sides, which is usually a
+  // slip in the data.
   | compared_with_itself(Int)
   | too_many_comparisons
   // Rounding kept the search for the strengths from settling.
@@ -40,6 +40,15 @@ Problem is Shown {
 pub fn fit<Item: Key + Copy + Owned>(comparisons: [Comparison<Item>]) -> Ranking<Item>
     fails Problem {
   claim if comparisons.any(c => c.first == c.second) { fails }
+  claim (fails :too_many_comparisons) == (comparisons.size > max_comparisons)
+  claim (fails :compared_with_itself(_))
+    == (comparisons.size <= max_comparisons and comparisons.any(c => c.first == c.second))
+  claim if fails :compared_with_itself(at) {
+    0 <= at < comparisons.size
+      and comparisons[at].first == comparisons[at].second
+      and comparisons[..at].all(c => c.first != c.second)
+  }
+
   claim if succeeds {
     every pool in result.pools {
       every tier in pool.tiers {

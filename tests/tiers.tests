@@ -30,6 +30,7 @@ test "a result that never happened links nobody" {
 
 test "an item can't be compared with itself" {
   expect fit([win(1, 2), tie(2, 2)]) fails :compared_with_itself(1)
+  expect fit([win(1, 2), win(2, 1), win(3, 3, 0), tie(2, 2)]) fails :compared_with_itself(2)
 }
 
 fn expect_follows_chains(comparisons: [Comparison<Int>]) {
