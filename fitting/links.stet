@@ -4,6 +4,7 @@
 // all form a pool, and items that can each reach the other along arrows form a tier.
 
 import graph { Graph }
+import ./chains { Arrows }
 import ./matchups { Matchup }
 
 // Tiers are numbered from the top level down.
@@ -18,14 +19,15 @@ pub type Links {
   pub readonly levels: List<Int>,
   // For each item, its pool.
   pool_of: List<u32>,
-  // An edge from each tier to the other tiers that it beat.
-  beaten: Graph,
+  // An arrow from each tier to the other tiers that it beat.
+  beaten: Arrows,
 }
 
 pub type Relation = same_tier | above | below | undecided | unlinked
 
 pub fn Links.new(item_count: Size, matchups: [Matchup]) -> Links {
-  arrows = arrow_graph(item_count, matchups)
+  pairs = arrows_of(matchups)
+  arrows = Arrows.new(item_count, pairs).graph
   components = arrows.strongly_connected_components()
   item_levels = levels_of_items(arrows, components)
 
@@ -42,11 +44,7 @@ pub fn Links.new(item_count: Size, matchups: [Matchup]) -> Links {
   for tier, items in tiers { pools[connected.labels[items[0]]].push(tier) }
 
   levels = tiers.map(items => item_levels[items[0]])
-  beaten = Graph.of(tiers, (edit edges, items) => {
-    losers = items.flat_map(item => arrows.successors(item).map(loser => tier_of[loser]))
-    edges.add_all(Set.of(losers).keys().filter(tier => tier != tier_of[items[0]]))
-  })
-
+  beaten = arrows_between(tiers.size, tier_of, pairs)
   Links { tiers, pools, tier_of, levels, pool_of: connected.labels, beaten }
 }
 
@@ -57,21 +55,27 @@ pub fn Links.relation(self, a: Size, b: Size) -> Relation {
   if own == other { return :same_tier }
 
   // Wins only lead to later tiers, so there's just one direction to search.
-  if @beaten.shortest_path(min(own, other), tier => tier == max(own, other)) is none {
-    return :undecided
-  }
-
+  if not @beaten.lead_to_all(min(own, other), [max(own, other)]) { return :undecided }
   if own < other { :above } else { :below }
 }
 
-fn arrow_graph(item_count: Size, matchups: [Matchup]) -> Graph {
+fn arrows_of(matchups: [Matchup]) -> List<(Int, Int)> {
   var arrows = List<(Int, Int)>()
   for matchup in matchups {
     if matchup.first_wins + matchup.ties > 0 { arrows.push((matchup.first, matchup.second)) }
     if matchup.second_wins + matchup.ties > 0 { arrows.push((matchup.second, matchup.first)) }
   }
 
-  Graph.from_edges(item_count, arrows) else panic("`fit` limits the number of comparisons")
+  arrows
+}
+
+fn arrows_between(tier_count: Size, tier_of: [Int], arrows: [(Int, Int)]) -> Arrows {
+  var between = Set<(Int, Int)>()
+  for (from, to) in arrows {
+    if tier_of[from] != tier_of[to] { between.add((tier_of[from], tier_of[to])) }
+  }
+
+  Arrows.new(tier_count, between.keys())
 }
 
 fn levels_of_items(arrows: Graph, components: graph.Components) -> List<Int> {

@@ -1,0 +1,148 @@
+// Chains of arrows between items. The claims about pools and tiers are all stated with `leads_to`.
+
+import graph { Graph }
+
+spec data Chain<T: Key + Copy + Owned> { items: List<T> }
+
+// Whether a chain of arrows leads from one item to another. It may have no arrows.
+pub spec fn leads_to<T: Key + Copy + Owned>(arrows: [(T, T)], from: T, to: T) -> Bool {
+  opaque
+  any chain: Chain<T> { joins(arrows, chain.items, from, to) }
+}
+
+spec fn joins<T: Key + Copy + Owned>(arrows: [(T, T)], items: [T], from: T, to: T) -> Bool {
+  items.size > 0
+    and items[0] == from
+    and items[items.size - 1] == to
+    and every at in 1..items.size { arrows.has((items[at - 1], items[at])) }
+}
+
+// A graph of numbered items, and the arrows that it was built from.
+pub type Arrows { pub readonly graph: Graph, pub readonly pairs: ProofOnly<List<(Int, Int)>> }
+  claim every (from, to) in @pairs {
+    0 <= from < @graph.node_count and 0 <= to < @graph.node_count
+  }
+  claim every (from, to) in @pairs { @graph.successors(from).any(next => next == to) }
+  claim every from in 0..@graph.node_count {
+    every to in @graph.successors(from) { @pairs.has((from, Int(to))) }
+  }
+
+pub fn Arrows.new(item_count: Size, pairs: [(Int, Int)]) -> Arrows {
+  claim result.pairs == pairs, result.graph.node_count == item_count
+
+  graph = Graph.from_edges(item_count, pairs) else panic("`fit` limits the number of comparisons")
+  Arrows { graph, pairs: proof_only(pairs) }
+}
+
+// Searches breadth first, and no further than the last of the goals.
+pub fn Arrows.lead_to_all(self, from: Int, goals: [Int]) -> Bool {
+  claim result == every goal in goals { leads_to(@pairs, from, goal) }
+
+  var seen = Set.of([from]), queue: List<Int> = [from], done = 0
+  proof leads_to_itself(@pairs, from)
+  for at, goal in goals {
+    invariant every earlier in goals[..at] { leads_to(@pairs, from, earlier) }
+    invariant @is_search(from, seen, queue, done)
+
+    while not seen.has(goal) {
+      invariant @is_search(from, seen, queue, done)
+
+      if done == queue.size {
+        proof carries(@pairs, from, goal, item => seen.has(item))
+        return false
+      }
+
+      item = queue[done]
+      for k, next in @graph.successors(item) {
+        invariant @is_search(from, seen, queue, done) and done < queue.size and queue[done] == item
+        invariant every earlier in @graph.successors(item)[..k] { seen.has(Int(earlier)) }
+
+        proof leads_on(@pairs, from, item, Int(next))
+        if not seen.has(Int(next)) {
+          seen.add(Int(next))
+          queue.push(Int(next))
+        }
+      }
+
+      done += 1
+    }
+  }
+
+  true
+}
+
+spec fn Arrows.is_search(self, from: Int, seen: Set<Int>, queue: [Int], done: Int) -> Bool {
+  0 <= done <= queue.size
+    and seen.has(from)
+    and every item: Int { seen.has(item) == queue.has(item) }
+    and every item in queue { leads_to(@pairs, from, item) }
+    and every (a, b) in @pairs {
+      if queue[..done].has(a) { seen.has(b) }
+    }
+}
+
+proof fn chain_leads<T: Key + Copy + Owned>(arrows: [(T, T)], chain: Chain<T>, from: T, to: T) {
+  require joins(arrows, chain.items, from, to)
+  claim leads_to(arrows, from, to)
+
+  unfold leads_to(arrows, from, to)
+}
+
+pub proof fn leads_to_itself<T: Key + Copy + Owned>(arrows: [(T, T)], item: T) {
+  claim leads_to(arrows, item, item)
+
+  chain_leads(arrows, Chain { items: [item] }, item, item)
+}
+
+pub proof fn leads_on<T: Key + Copy + Owned>(arrows: [(T, T)], from: T, middle: T, to: T) {
+  require leads_to(arrows, from, middle), arrows.has((middle, to))
+  claim leads_to(arrows, from, to)
+
+  unfold leads_to(arrows, from, middle)
+  prove every chain: Chain<T> {
+    if joins(arrows, chain.items, from, middle) { leads_to(arrows, from, to) }
+  } by {
+    chain_leads(arrows, Chain { items: chain.items + [to] }, from, to)
+  }
+}
+
+// What each arrow passes on, a chain does.
+pub proof fn carries<T: Key + Copy + Owned>(
+  arrows: [(T, T)],
+  from: T,
+  to: T,
+  holds: fn(T) -> Bool,
+) {
+  require every (a, b) in arrows {
+    if holds(a) { holds(b) }
+  }
+
+  claim if holds(from) and leads_to(arrows, from, to) { holds(to) }
+
+  unfold leads_to(arrows, from, to)
+  prove every chain: Chain<T> {
+    if holds(from) and joins(arrows, chain.items, from, to) { holds(to) }
+  } by {
+    carries_along(arrows, chain.items, from, to, holds)
+  }
+}
+
+proof fn carries_along<T: Key + Copy + Owned>(
+  arrows: [(T, T)],
+  items: [T],
+  from: T,
+  to: T,
+  holds: fn(T) -> Bool,
+) {
+  require every (a, b) in arrows {
+    if holds(a) { holds(b) }
+  }
+
+  require holds(from), joins(arrows, items, from, to)
+  decreases items.size
+  claim holds(to)
+
+  if items.size > 1 {
+    carries_along(arrows, items[..items.size - 1], from, items[items.size - 2], holds)
+  }
+}
