@@ -1,5 +1,7 @@
 // Chains of arrows between items. The claims about pools and tiers are all stated with `leads_to`.
 
+part chain_lemmas
+
 import graph { Graph }
 
 spec data Chain<T: Key + Copy + Owned> { items: List<T> }
@@ -15,6 +17,21 @@ spec fn joins<T: Key + Copy + Owned>(arrows: [(T, T)], items: [T], from: T, to: 
     and items[0] == from
     and items[items.size - 1] == to
     and every at in 1..items.size { arrows.has((items[at - 1], items[at])) }
+}
+
+// The same, for a chain that may follow each arrow in either direction.
+pub spec fn connects<T: Key + Copy + Owned>(arrows: [(T, T)], one: T, other: T) -> Bool {
+  leads_to(both_ways(arrows), one, other)
+}
+
+pub spec fn both_ways<T: Key + Copy + Owned>(arrows: [(T, T)]) -> [(T, T)] {
+  claim every a: T {
+    every b: T {
+      result.has((a, b)) == (arrows.has((a, b)) or arrows.has((b, a)))
+    }
+  }
+
+  arrows + arrows.map(((from, to)) => (to, from))
 }
 
 // A graph of numbered items, and the arrows that it was built from.
@@ -79,70 +96,4 @@ spec fn Arrows.is_search(self, from: Int, seen: Set<Int>, queue: [Int], done: In
     and every (a, b) in @pairs {
       if queue[..done].has(a) { seen.has(b) }
     }
-}
-
-proof fn chain_leads<T: Key + Copy + Owned>(arrows: [(T, T)], chain: Chain<T>, from: T, to: T) {
-  require joins(arrows, chain.items, from, to)
-  claim leads_to(arrows, from, to)
-
-  unfold leads_to(arrows, from, to)
-}
-
-pub proof fn leads_to_itself<T: Key + Copy + Owned>(arrows: [(T, T)], item: T) {
-  claim leads_to(arrows, item, item)
-
-  chain_leads(arrows, Chain { items: [item] }, item, item)
-}
-
-pub proof fn leads_on<T: Key + Copy + Owned>(arrows: [(T, T)], from: T, middle: T, to: T) {
-  require leads_to(arrows, from, middle), arrows.has((middle, to))
-  claim leads_to(arrows, from, to)
-
-  unfold leads_to(arrows, from, middle)
-  prove every chain: Chain<T> {
-    if joins(arrows, chain.items, from, middle) { leads_to(arrows, from, to) }
-  } by {
-    chain_leads(arrows, Chain { items: chain.items + [to] }, from, to)
-  }
-}
-
-// What each arrow passes on, a chain does.
-pub proof fn carries<T: Key + Copy + Owned>(
-  arrows: [(T, T)],
-  from: T,
-  to: T,
-  holds: fn(T) -> Bool,
-) {
-  require every (a, b) in arrows {
-    if holds(a) { holds(b) }
-  }
-
-  claim if holds(from) and leads_to(arrows, from, to) { holds(to) }
-
-  unfold leads_to(arrows, from, to)
-  prove every chain: Chain<T> {
-    if holds(from) and joins(arrows, chain.items, from, to) { holds(to) }
-  } by {
-    carries_along(arrows, chain.items, from, to, holds)
-  }
-}
-
-proof fn carries_along<T: Key + Copy + Owned>(
-  arrows: [(T, T)],
-  items: [T],
-  from: T,
-  to: T,
-  holds: fn(T) -> Bool,
-) {
-  require every (a, b) in arrows {
-    if holds(a) { holds(b) }
-  }
-
-  require holds(from), joins(arrows, items, from, to)
-  decreases items.size
-  claim holds(to)
-
-  if items.size > 1 {
-    carries_along(arrows, items[..items.size - 1], from, items[items.size - 2], holds)
-  }
 }

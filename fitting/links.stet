@@ -2,9 +2,15 @@
 //
 // Draw an arrow from each winner to the loser, and both ways for a tie. Items that are connected at
 // all form a pool, and items that can each reach the other along arrows form a tier.
+//
+// The graph library's searches for these aren't proved, so every answer is checked, and the claims
+// are proved from that check.
+
+part link_lemmas
 
 import graph { Graph }
-import ./chains { Arrows }
+import ./chains { Arrows, both_ways, connects, leads_to }
+import ./groups { are_chained, flipped, grouped, is_chained, is_grouping }
 import ./matchups { Matchup }
 
 // Tiers are numbered from the top level down.
@@ -15,43 +21,66 @@ pub type Links {
   pub readonly pools: List<List<Int>>,
   // For each item, its tier.
   pub readonly tier_of: List<Int>,
+  // For each tier, its pool.
+  pub readonly pool_of: List<Int>,
   // For each tier, the number of tiers in the longest chain of wins above it.
   pub readonly levels: List<Int>,
-  // For each item, its pool.
-  pool_of: List<u32>,
+  pub readonly arrows: ProofOnly<List<(Int, Int)>>,
   // An arrow from each tier to the other tiers that it beat.
   beaten: Arrows,
+}
+  claim is_grouping(@tiers, @tier_of), is_grouping(@pools, @pool_of)
+  claim @pool_of.size == @tiers.size, @levels.size == @tiers.size
+  claim @tiers.all(items => items.size > 0), @pools.all(tiers => tiers.size > 0)
+  // Chains decide the pools and the tiers, and only lead down.
+  claim every a, own in @tier_of {
+    every b, other in @tier_of {
+      (@pool_of[own] == @pool_of[other]) == connects(@arrows, a, b)
+        and (own == other) == (leads_to(@arrows, a, b) and leads_to(@arrows, b, a))
+        and if leads_to(@arrows, a, b) and own != other {
+          own < other and @levels[own] < @levels[other] and @pool_of[own] == @pool_of[other]
+        }
+    }
+  }
+  claim condenses(@arrows, @tier_of, @beaten.pairs)
+
+// A chain of the arrows `between` tiers joins two of them just if a chain joins their items.
+spec fn condenses(arrows: [(Int, Int)], tier_of: [Int], between: [(Int, Int)]) -> Bool {
+  every a, own in tier_of {
+    every b, other in tier_of { leads_to(between, own, other) == leads_to(arrows, a, b) }
+  }
 }
 
 pub type Relation = same_tier | above | below | undecided | unlinked
 
 pub fn Links.new(item_count: Size, matchups: [Matchup]) -> Links {
-  pairs = arrows_of(matchups)
-  arrows = Arrows.new(item_count, pairs).graph
-  components = arrows.strongly_connected_components()
-  item_levels = levels_of_items(arrows, components)
-
-  var tiers = components.to_lists().map(items => items.sorted())
-  tiers.sort_by(items => (item_levels[items[0]], items[0]))
-
-  var tier_of = List.filled(item_count, 0)
-  for tier, items in tiers {
-    for item in items { tier_of[item] = tier }
+  claim result.tier_of.size == item_count
+  claim every a: Int {
+    every b: Int {
+      result.arrows.has((a, b)) == matchups.any(m => m.has_arrow(a, b))
+    }
   }
 
-  connected = arrows.connected_components()
-  var pools = List.filled(connected.count, List<Int>())
-  for tier, items in tiers { pools[connected.labels[items[0]]].push(tier) }
-
-  levels = tiers.map(items => item_levels[items[0]])
-  beaten = arrows_between(tiers.size, tier_of, pairs)
-  Links { tiers, pools, tier_of, levels, pool_of: connected.labels, beaten }
+  arrows = arrows_of(matchups)
+  proposal = propose(Arrows.new(item_count, arrows).graph)
+  checked(item_count, arrows, proposal) else panic("the pools or tiers don't follow the results")
 }
 
 // Where item `a` stands against item `b`. A level alone doesn't put one above the other.
 pub fn Links.relation(self, a: Size, b: Size) -> Relation {
-  if @pool_of[a] != @pool_of[b] { return :unlinked }
+  spec leads = leads_to(@arrows, a, b)
+  spec trails = leads_to(@arrows, b, a)
+
+  claim match result {
+    :same_tier => leads and trails
+    :above => leads and not trails
+    :below => trails and not leads
+    :undecided => not leads and not trails and connects(@arrows, a, b)
+    :unlinked => not leads and not trails and not connects(@arrows, a, b)
+  }
+
   (own, other) = (@tier_of[a], @tier_of[b])
+  if @pool_of[own] != @pool_of[other] { return :unlinked }
   if own == other { return :same_tier }
 
   // Wins only lead to later tiers, so there's just one direction to search.
@@ -60,8 +89,18 @@ pub fn Links.relation(self, a: Size, b: Size) -> Relation {
 }
 
 fn arrows_of(matchups: [Matchup]) -> List<(Int, Int)> {
+  claim every a: Int {
+    every b: Int { result.has((a, b)) == matchups.any(m => m.has_arrow(a, b)) }
+  }
+
   var arrows = List<(Int, Int)>()
-  for matchup in matchups {
+  for at, matchup in matchups {
+    invariant every a: Int {
+      every b: Int {
+        arrows.has((a, b)) == matchups[..at].any(m => m.has_arrow(a, b))
+      }
+    }
+
     if matchup.first_wins + matchup.ties > 0 { arrows.push((matchup.first, matchup.second)) }
     if matchup.second_wins + matchup.ties > 0 { arrows.push((matchup.second, matchup.first)) }
   }
@@ -69,16 +108,33 @@ fn arrows_of(matchups: [Matchup]) -> List<(Int, Int)> {
   arrows
 }
 
-fn arrows_between(tier_count: Size, tier_of: [Int], arrows: [(Int, Int)]) -> Arrows {
-  var between = Set<(Int, Int)>()
-  for (from, to) in arrows {
-    if tier_of[from] != tier_of[to] { between.add((tier_of[from], tier_of[to])) }
+// Pools and tiers that haven't been checked yet. The lists are those of `Links`.
+type Proposal { tier_of: List<Int>, pool_of: List<Int>, levels: List<Int>, pool_count: Size }
+
+fn propose(arrows: Graph) -> Proposal {
+  components = arrows.strongly_connected_components()
+  connected = arrows.connected_components()
+  levels = levels_of(arrows, components)
+
+  var top_down = List.filled_by(components.count, component => component)
+  first_items =
+    top_down.map(component => components.members(component).min() else panic("it's empty"))
+  top_down.sort_by(component => (levels[component], first_items[component]))
+
+  var tier_of = List.filled(arrows.node_count, 0)
+  for tier, component in top_down {
+    for item in components.members(component) { tier_of[item] = tier }
   }
 
-  Arrows.new(tier_count, between.keys())
+  Proposal {
+    tier_of,
+    pool_of: top_down.map(component => Int(connected.labels[first_items[component]])),
+    levels: top_down.map(component => levels[component]),
+    pool_count: connected.count,
+  }
 }
 
-fn levels_of_items(arrows: Graph, components: graph.Components) -> List<Int> {
+fn levels_of(arrows: Graph, components: graph.Components) -> List<Int> {
   var levels = List.filled(components.count, 0)
 
   // A component's number is greater than those of the components that it beat.
@@ -91,5 +147,60 @@ fn levels_of_items(arrows: Graph, components: graph.Components) -> List<Int> {
     }
   }
 
-  components.labels.map(component => levels[component])
+  levels
+}
+
+// Chains have to hold each tier and each pool together, and an arrow that leaves a tier has to go
+// down inside its pool. That takes time in proportion to the number of items and arrows.
+fn checked(item_count: Size, arrows: [(Int, Int)], take proposal: Proposal) -> Links? {
+  claim if result is some(links) { links.arrows == arrows and links.tier_of.size == item_count }
+
+  Proposal { tier_of, pool_of, levels, pool_count } = take proposal
+  if tier_of.size != item_count or pool_of.size != levels.size { return none }
+  tiers = grouped(levels.size, tier_of)
+  pools = grouped(pool_count, pool_of)
+  between = arrows_between(tier_of, arrows)
+  goes_down = between.all(
+    ((from, to)) => from < to and levels[from] < levels[to] and pool_of[from] == pool_of[to]
+  )
+  if not goes_down or not are_chained(tiers, tier_of, arrows) { return none }
+  either_way = between + flipped(between)
+  if not are_chained(pools, pool_of, either_way) { return none }
+
+  beaten = Arrows.new(tiers.size, between)
+  proof {
+    chains.widens(arrows, both_ways(arrows))
+    chains.widens(either_way, both_ways(between))
+    condense(arrows, tiers, tier_of, between)
+    condense(both_ways(arrows), tiers, tier_of, both_ways(between))
+    chains_go_down(between, pool_of, levels)
+  }
+
+  Links { tiers, pools, tier_of, pool_of, levels, arrows: proof_only(arrows), beaten }
+}
+
+fn arrows_between(tier_of: [Int], arrows: [(Int, Int)]) -> List<(Int, Int)> {
+  claim are_between(result, tier_of, arrows)
+
+  var between = Set<(Int, Int)>()
+  for at, (from, to) in arrows {
+    invariant are_between(between.keys(), tier_of, arrows[..at])
+
+    if tier_of[from] != tier_of[to] { between.add((tier_of[from], tier_of[to])) }
+  }
+
+  between.keys()
+}
+
+// These are the arrows with each item replaced by its tier, though those inside one may be left
+// out.
+spec fn are_between(between: [(Int, Int)], tier_of: [Int], arrows: [(Int, Int)]) -> Bool {
+  every (a, b) in arrows {
+    0 <= a < tier_of.size
+      and 0 <= b < tier_of.size
+      and (tier_of[a] == tier_of[b] or between.has((tier_of[a], tier_of[b])))
+  }
+    and every (own, other) in between {
+      any (a, b) in arrows { tier_of[a] == own and tier_of[b] == other }
+    }
 }

@@ -11,6 +11,12 @@ pub data Matchup {
 
 pub fn Matchup.count(self) -> Int { @first_wins + @second_wins + @ties }
 
+// Whether this has a win of `from` over `to`, or a tie between them.
+pub spec fn Matchup.has_arrow(self, from: Int, to: Int) -> Bool {
+  (@first == from and @second == to and @first_wins + @ties > 0)
+    or (@second == from and @first == to and @second_wins + @ties > 0)
+}
+
 // Adds up the results of matchups that have the same items on the same terms.
 pub type Merger { merged: Map<(Size, Size, Bool), Matchup> = Map() }
 
