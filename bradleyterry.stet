@@ -2,7 +2,7 @@
 
 pub module
 
-part comparisons, ranking, predictions, surprises, concerns
+part comparisons, ranking, predictions, surprises, concerns, rules, ranking_lemmas
 
 import ./fitting/links { Links }
 import ./fitting/matchups { Matchup, Merger }
@@ -49,6 +49,8 @@ pub fn fit<Item: Key + Copy + Owned>(comparisons: [Comparison<Item>]) -> Ranking
       and comparisons[..at].all(c => c.first != c.second)
   }
 
+  // The claims on Ranking and its methods are about this input.
+  claim if succeeds { result.input == comparisons }
   claim if succeeds {
     every pool in result.pools {
       every tier in pool.tiers {
@@ -86,14 +88,17 @@ fn fit_within<Item: Key + Copy + Owned>(
 
   samples = inside_tiers.map(matchup => Sample.new(matchup, terms))
   solution = newton.most_likely(samples, links, terms, step_limit) else fail :did_not_converge
+  pools = arrange(items, links, solution)
+  proof each_item_is_listed(pools, items, links, comparisons)
   Ranking {
-    pools: arrange(items, links, solution),
+    pools,
     order_advantage: order_advantage_of(solution, order_support),
     ties: ties_of(solution, tie_support),
     items,
     comparisons: numbered,
     links,
     solution,
+    input: proof_only(comparisons),
   }
 }
 

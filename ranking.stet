@@ -12,7 +12,12 @@ pub type Ranking<Item: Key + Copy + Owned> {
   comparisons: List<Comparison<Int>>,
   links: Links,
   solution: Solution,
+  // What was passed to `fit`.
+  input: ProofOnly<List<Comparison<Item>>>,
 }
+  claim lists_each_item_once(@pools, @input)
+  claim every item: Item { @items.has(item) == is_named(item, @input) }
+  claim is_arranged(@pools, @items, @links)
 
 // Items that are linked by chains of comparisons. Its tiers are listed from the top level down.
 pub data Pool<Item: Owned> { tiers: List<Tier<Item>> }
@@ -91,30 +96,52 @@ fn arrange<Item: Key + Copy + Owned>(
   links: Links,
   solution: Solution,
 ) -> List<Pool<Item>> {
+  proved require items.size == links.tier_of.size
+  claim is_arranged(result, items, links)
+
   strengths = solution.parameters.strengths
   variances = solution.covariance.centered_variances(links)
   links.pools.map(tiers => Pool {
     tiers: tiers.map(tier => Tier {
       level: links.levels[tier],
-      standings: ranked(links.tiers[tier], strengths).map(((rank, number)) => Standing {
-        item: items.key_at(number),
-        rank,
-        strength: if links.tiers[tier].size > 1 {
-          Estimate { value: strengths[number], standard_error: variances[number].sqrt() }
-        } else {
-          none
-        },
-        tally: items.value_at(number),
-      }),
+      standings: standings_of(links.tiers[tier], items, strengths, variances),
     }),
+  })
+}
+
+fn standings_of<Item: Key + Copy + Owned>(
+  numbers: [Int],
+  items: Map<Item, Tally>,
+  strengths: [F64],
+  variances: [F64],
+) -> List<Standing<Item>> {
+  proved require every later in 0..numbers.size {
+    0 <= numbers[later] < items.size and every at in 0..later { numbers[at] < numbers[later] }
+  }
+
+  claim are_standings_of(result, numbers, items)
+
+  ranked(numbers, strengths).map(((rank, number)) => Standing {
+    item: items.key_at(number),
+    rank,
+    strength: if numbers.size > 1 {
+      Estimate { value: strengths[number], standard_error: variances[number].sqrt() }
+    } else {
+      none
+    },
+    tally: items.value_at(number),
   })
 }
 
 // Returns each item's rank and number, in order of those.
 fn ranked(numbers: [Int], strengths: [F64]) -> List<(Int, Int)> {
+  claim is_permutation(result.map(place => place.1), numbers)
+
   strongest_first = numbers.sorted_by(number => -strengths[number])
   var places = List<(Int, Int)>(), leader = 0
   for at, number in strongest_first {
+    invariant places.map(place => place.1) == strongest_first[..at]
+
     if at > 0 and strengths[strongest_first[at - 1]] - strengths[number] > rounding { leader = at }
     places.push((leader + 1, number))
   }
