@@ -4,6 +4,7 @@ pub module
 
 part comparisons, ranking, predictions, surprises, concerns, rules, ranking_lemmas
 
+import ./fitting/chains { both_ways, connects, leads_to }
 import ./fitting/links { Links }
 import ./fitting/matchups { Matchup, Merger }
 import ./fitting/model { Pairing, Parameters, Sample, Term }
@@ -69,12 +70,8 @@ fn fit_within<Item: Key + Copy + Owned>(
   step_limit: Size,
 ) -> Ranking<Item> fails Problem {
   items = tallies(comparisons)
-  numbered =
-    comparisons.map(c => c.renamed(item => items.position(item) else panic("it was tallied")))
-  var merger = Merger.new()
-  for comparison in numbered { merger.add(as_matchup(comparison)) }
-
-  matchups = merger.matchups()
+  numbered = numbered_by(items, comparisons)
+  matchups = merged(numbered)
   links = Links.new(items.size, matchups)
 
   // A result between tiers becomes certain as they move apart, so it says nothing about strengths.
@@ -89,7 +86,12 @@ fn fit_within<Item: Key + Copy + Owned>(
   samples = inside_tiers.map(matchup => Sample.new(matchup, terms))
   solution = newton.most_likely(samples, links, terms, step_limit) else fail :did_not_converge
   pools = arrange(items, links, solution)
-  proof each_item_is_listed(pools, items, links, comparisons)
+  proof {
+    each_item_is_listed(pools, items, links, comparisons)
+    numbers_keep_chains(items, comparisons, numbered, links.arrows)
+    places_follow_chains(pools, items, links, comparisons)
+  }
+
   Ranking {
     pools,
     order_advantage: order_advantage_of(solution, order_support),
@@ -100,6 +102,36 @@ fn fit_within<Item: Key + Copy + Owned>(
     solution,
     input: proof_only(comparisons),
   }
+}
+
+fn numbered_by<Item: Key + Copy + Owned>(
+  items: Map<Item, Tally>,
+  comparisons: [Comparison<Item>],
+) -> List<Comparison<Int>> {
+  claim is_numbering(result, items, comparisons)
+
+  comparisons.map(c => c.renamed(item => items.position(item) else panic("it was tallied")))
+}
+
+fn merged(comparisons: [Comparison<Int>]) -> List<Matchup> {
+  claim every a: Int {
+    every b: Int {
+      result.any(m => m.has_arrow(a, b)) == beat_or_tied(comparisons, a, b)
+    }
+  }
+
+  var merger = Merger.new()
+  for at, comparison in comparisons {
+    invariant every a: Int {
+      every b: Int {
+        merger.has_arrow(a, b) == beat_or_tied(comparisons[..at], a, b)
+      }
+    }
+
+    merger.add(as_matchup(comparison))
+  }
+
+  merger.matchups()
 }
 
 fn as_matchup(comparison: Comparison<Int>) -> Matchup {

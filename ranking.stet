@@ -15,7 +15,17 @@ pub type Ranking<Item: Key + Copy + Owned> {
   // What was passed to `fit`.
   input: ProofOnly<List<Comparison<Item>>>,
 }
+  claim @input.size == @comparisons.size
   claim lists_each_item_once(@pools, @input)
+  claim follows_chains(@pools, @input)
+  claim every pool in @pools {
+    pool.tiers.size > 0 and every tier in pool.tiers {
+      tier.standings.size > 0
+        and tier.standings.all(s => (s.strength is none) == (tier.standings.size == 1))
+    }
+  }
+  // These tie the private fields to the input.
+  claim is_numbering(@comparisons, @items, @input), has_same_chains(@links.arrows, @items, @input)
   claim every item: Item { @items.has(item) == is_named(item, @input) }
   claim is_arranged(@pools, @items, @links)
 

@@ -88,3 +88,116 @@ proof fn each_item_is_listed<Item: Key + Copy + Owned>(
     item_has_place(pools, items, links, item)
   }
 }
+
+// These are the comparisons with each item's position in its place.
+spec fn is_numbering<Item: Key + Copy + Owned>(
+  numbered: [Comparison<Int>],
+  items: Map<Item, Tally>,
+  comparisons: [Comparison<Item>],
+) -> Bool {
+  numbered.size == comparisons.size and every at, c in comparisons {
+    items.position(c.first) == numbered[at].first
+      and items.position(c.second) == numbered[at].second
+      and c.outcome == numbered[at].outcome
+      and c.is_ordered == numbered[at].is_ordered
+      and c.count == numbered[at].count
+  }
+}
+
+spec fn has_same_chains<Item: Key + Copy + Owned>(
+  arrows: [(Int, Int)],
+  items: Map<Item, Tally>,
+  comparisons: [Comparison<Item>],
+) -> Bool {
+  every a in 0..items.size {
+    every b in 0..items.size {
+      leads_to(arrows, a, b) == wins_lead(comparisons, items.key_at(a), items.key_at(b))
+        and connects(arrows, a, b) == are_linked(comparisons, items.key_at(a), items.key_at(b))
+    }
+  }
+}
+
+spec fn are_numbered<Item: Key + Copy + Owned>(
+  arrows: [(Int, Int)],
+  items: Map<Item, Tally>,
+  named: [(Item, Item)],
+) -> Bool {
+  every (a, b) in arrows {
+    0 <= a < items.size and 0 <= b < items.size and named.has((items.key_at(a), items.key_at(b)))
+  }
+    and every (from, to) in named {
+      items.position(from) is some(a) and items.position(to) is some(b) and arrows.has((a, b))
+    }
+}
+
+proof fn numbers_keep_chains<Item: Key + Copy + Owned>(
+  items: Map<Item, Tally>,
+  comparisons: [Comparison<Item>],
+  numbered: [Comparison<Int>],
+  arrows: [(Int, Int)],
+) {
+  require is_numbering(numbered, items, comparisons)
+  require every a: Int {
+    every b: Int { arrows.has((a, b)) == beat_or_tied(numbered, a, b) }
+  }
+
+  claim has_same_chains(arrows, items, comparisons)
+
+  prove every (a, b) in arrows {
+    0 <= a < items.size
+      and 0 <= b < items.size
+      and beat_or_tied(comparisons, items.key_at(a), items.key_at(b))
+  } by {
+    at = numbered.find_where(c => c.has_arrow(a, b)) else 0
+    prove comparisons[at].has_arrow(items.key_at(a), items.key_at(b))
+  }
+
+  prove every (from, to) in arrows_of(comparisons) {
+    items.position(from) is some(a) and items.position(to) is some(b) and arrows.has((a, b))
+  } by {
+    prove beat_or_tied(comparisons, from, to)
+    at = comparisons.find_where(c => c.has_arrow(from, to)) else 0
+    prove numbered[at].has_arrow(items.position(from) else 0, items.position(to) else 0)
+  }
+
+  prove are_numbered(arrows, items, arrows_of(comparisons))
+
+  numbered_arrows_lead(arrows, items, arrows_of(comparisons))
+  numbered_arrows_lead(both_ways(arrows), items, both_ways(arrows_of(comparisons)))
+}
+
+proof fn numbered_arrows_lead<Item: Key + Copy + Owned>(
+  arrows: [(Int, Int)],
+  items: Map<Item, Tally>,
+  named: [(Item, Item)],
+) {
+  require are_numbered(arrows, items, named)
+  claim every a in 0..items.size {
+    every b in 0..items.size {
+      leads_to(arrows, a, b) == leads_to(named, items.key_at(a), items.key_at(b))
+    }
+  }
+
+  if items.size == 0 { return }
+  chains.arrows_lead(arrows)
+  chains.arrows_lead(named)
+  chains.translates(named, arrows, item => items.position(item) else 0)
+  spec any_item = items.key_at(0)
+  chains.translates(arrows, named, number => if 0 <= number < items.size {
+    items.key_at(number)
+  } else {
+    any_item
+  })
+}
+
+proof fn places_follow_chains<Item: Key + Copy + Owned>(
+  pools: [Pool<Item>],
+  items: Map<Item, Tally>,
+  links: Links,
+  comparisons: [Comparison<Item>],
+) {
+  require is_arranged(pools, items, links), has_same_chains(links.arrows, items, comparisons)
+  claim follows_chains(pools, comparisons)
+
+  places_follow_numbers(pools, items, links)
+}

@@ -2,6 +2,50 @@
 
 part of bradleyterry
 
+// Whether `from` ever beat `to`, or tied with it.
+spec fn beat_or_tied<Item: Key + Copy + Owned>(
+  comparisons: [Comparison<Item>],
+  from: Item,
+  to: Item,
+) -> Bool {
+  any c in comparisons { c.has_arrow(from, to) }
+}
+
+spec fn Comparison.has_arrow<Item: Key + Copy + Owned>(self, from: Item, to: Item) -> Bool {
+  @count > 0
+    and ((@first == from and @second == to and @outcome != :second_won)
+      or (@second == from and @first == to and @outcome != :first_won))
+}
+
+spec fn arrows_of<Item: Key + Copy + Owned>(comparisons: [Comparison<Item>]) -> [(Item, Item)] {
+  opaque
+
+  claim every a: Item {
+    every b: Item { result.has((a, b)) == beat_or_tied(comparisons, a, b) }
+  }
+
+  comparisons.filter(c => c.count > 0 and c.outcome != :second_won).map(c => (c.first, c.second))
+    + comparisons.filter(c => c.count > 0 and c.outcome != :first_won).map(c => (c.second, c.first))
+}
+
+// Whether a chain of wins and ties leads from one item to another.
+spec fn wins_lead<Item: Key + Copy + Owned>(
+  comparisons: [Comparison<Item>],
+  from: Item,
+  to: Item,
+) -> Bool {
+  leads_to(arrows_of(comparisons), from, to)
+}
+
+// Whether a chain of comparisons links two items, whoever won them.
+spec fn are_linked<Item: Key + Copy + Owned>(
+  comparisons: [Comparison<Item>],
+  one: Item,
+  other: Item,
+) -> Bool {
+  connects(arrows_of(comparisons), one, other)
+}
+
 // Where a standing is in a ranking's pools.
 spec data Place { pool: Int, tier: Int, row: Int }
 
@@ -20,11 +64,31 @@ spec fn lists_each_item_once<Item: Key + Copy + Owned>(
   comparisons: [Comparison<Item>],
 ) -> Bool {
   every item: Item {
-    is_named(item, comparisons) == any place: Place { place.holds(pools, item) }
+    (is_named(item, comparisons) == any place: Place { place.holds(pools, item) })
       and every here: Place {
         every there: Place {
           if here.holds(pools, item) and there.holds(pools, item) { here == there }
         }
       }
+  }
+}
+
+spec fn follows_chains<Item: Key + Copy + Owned>(
+  pools: [Pool<Item>],
+  comparisons: [Comparison<Item>],
+) -> Bool {
+  every here: Place {
+    every there: Place {
+      if here.is_in(pools) and there.is_in(pools) {
+        (own, other) = (pools[here.pool].tiers[here.tier], pools[there.pool].tiers[there.tier])
+        (a, b) = (own.standings[here.row].item, other.standings[there.row].item)
+        (leads, trails) = (wins_lead(comparisons, a, b), wins_lead(comparisons, b, a))
+        (here.pool == there.pool) == are_linked(comparisons, a, b)
+          and (here.pool == there.pool and here.tier == there.tier) == (leads and trails)
+          and if leads and not trails {
+            here.pool == there.pool and here.tier < there.tier and own.level < other.level
+          }
+      }
+    }
   }
 }

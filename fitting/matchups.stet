@@ -1,12 +1,14 @@
 // All the results between two items, which are numbered from 0.
 
+pub type Count = Int where it >= 0
+
 pub data Matchup {
   first: Size,
   second: Size,
   is_ordered: Bool,
-  first_wins: Int = 0,
-  second_wins: Int = 0,
-  ties: Int = 0,
+  first_wins: Count = 0,
+  second_wins: Count = 0,
+  ties: Count = 0,
 }
 
 pub fn Matchup.count(self) -> Int { @first_wins + @second_wins + @ties }
@@ -19,10 +21,21 @@ pub spec fn Matchup.has_arrow(self, from: Int, to: Int) -> Bool {
 
 // Adds up the results of matchups that have the same items on the same terms.
 pub type Merger { merged: Map<(Size, Size, Bool), Matchup> = Map() }
+  claim every key, matchup in @merged { key.0 == matchup.first and key.1 == matchup.second }
+
+pub spec fn Merger.has_arrow(self, from: Int, to: Int) -> Bool {
+  any _, matchup in @merged { matchup.has_arrow(from, to) }
+}
 
 pub fn Merger.new() -> Merger { Merger {} }
 
 pub fn Merger.add(edit self, matchup: Matchup) {
+  claim every a: Int {
+    every b: Int {
+      @has_arrow(a, b) == ((old self).has_arrow(a, b) or matchup.has_arrow(a, b))
+    }
+  }
+
   if matchup.count() == 0 { return }
   added = if matchup.is_ordered or matchup.first < matchup.second {
     matchup
