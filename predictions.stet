@@ -21,6 +21,19 @@ pub data Chances { first_wins: F64, second_wins: F64, tie: F64? }
 // Predicts a new comparison, in which `first` comes first if `is_ordered` is true. Returns none if
 // either item isn't in the ranking.
 pub fn Ranking.predict(self, first: Item, second: Item, is_ordered: Bool = false) -> Prediction? {
+  spec leads = wins_lead(@input, first, second)
+  spec trails = wins_lead(@input, second, first)
+
+  claim (result is not none) == (is_named(first, @input) and is_named(second, @input))
+  claim if result is some(prediction) {
+    (prediction is :unlinked) == not are_linked(@input, first, second) and match prediction {
+      :chances(_) => leads and trails
+      :first_above => leads and not trails
+      :second_above => trails and not leads
+      :undecided | :unlinked => not leads and not trails
+    }
+  }
+
   pairing = Pairing {
     first: try @items.position(first),
     second: try @items.position(second),
@@ -50,6 +63,11 @@ fn Ranking.chances(self, pairing: Pairing) -> Chances {
 // Use this to ask whether two items really differ. Their own standard errors can't say, since the
 // errors in their strengths are related.
 pub fn Ranking.lead(self, first: Item, second: Item) -> Estimate? {
+  claim (result is not none)
+    == (is_named(first, @input)
+      and is_named(second, @input)
+      and are_on_one_scale(@input, first, second))
+
   (a, b) = (try @items.position(first), try @items.position(second))
   if @links.tier_of[a] != @links.tier_of[b] { return none }
   Estimate {

@@ -37,6 +37,14 @@ spec fn wins_lead<Item: Key + Copy + Owned>(
   leads_to(arrows_of(comparisons), from, to)
 }
 
+spec fn are_on_one_scale<Item: Key + Copy + Owned>(
+  comparisons: [Comparison<Item>],
+  one: Item,
+  other: Item,
+) -> Bool {
+  wins_lead(comparisons, one, other) and wins_lead(comparisons, other, one)
+}
+
 // Whether a chain of comparisons links two items, whoever won them.
 spec fn are_linked<Item: Key + Copy + Owned>(
   comparisons: [Comparison<Item>],

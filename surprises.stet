@@ -11,9 +11,17 @@ pub data Surprise<Item: Owned> { index: Int, comparison: Comparison<Item>, chanc
 // counted as halves.
 pub fn Ranking.most_surprising(self, limit: Size) -> List<Surprise<Item>> {
   claim result.size <= limit
+  claim every surprise in result {
+    c = surprise.comparison
+    @input.get(surprise.index) == c and c.count > 0 and are_on_one_scale(@input, c.first, c.second)
+  }
 
   var candidates = List<(F64, Int)>()
   for index, comparison in @comparisons {
+    invariant every (_, at) in candidates {
+      0 <= at < index and @chance_of(@comparisons[at]) is not none
+    }
+
     if @chance_of(comparison) is some(chance) { candidates.push((chance, index)) }
   }
 
@@ -26,9 +34,15 @@ pub fn Ranking.most_surprising(self, limit: Size) -> List<Surprise<Item>> {
 
 // Each candidate is a chance and an index.
 fn least_likely(take candidates: List<(F64, Int)>, limit: Size) -> List<(F64, Int)> {
+  claim result.size == min(limit, candidates.size)
+  claim every (_, index) in result { candidates.any(candidate => candidate.1 == index) }
+
+  spec given = candidates
   var ordered = candidates, start = 0
   ordered.sort()
   while start < min(limit, ordered.size) {
+    invariant is_permutation(ordered, given)
+
     var end = start + 1
     while end < ordered.size and ordered[end].0 <= ordered[end - 1].0 * (1.0 + rounding) {
       end += 1

@@ -71,12 +71,12 @@ pub fn Links.relation(self, a: Size, b: Size) -> Relation {
   spec leads = leads_to(@arrows, a, b)
   spec trails = leads_to(@arrows, b, a)
 
+  claim (result is :unlinked) == not connects(@arrows, a, b)
   claim match result {
     :same_tier => leads and trails
     :above => leads and not trails
     :below => trails and not leads
-    :undecided => not leads and not trails and connects(@arrows, a, b)
-    :unlinked => not leads and not trails and not connects(@arrows, a, b)
+    :undecided | :unlinked => not leads and not trails
   }
 
   (own, other) = (@tier_of[a], @tier_of[b])
