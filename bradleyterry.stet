@@ -2,7 +2,7 @@
 
 pub module
 
-part comparisons, ranking, predictions, surprises, concerns, rules, ranking_lemmas
+part comparisons, ranking, predictions, surprises, concerns, rules, promises, ranking_lemmas
 
 import ./fitting/chains { both_ways, connects, leads_to }
 import ./fitting/links { Links }

@@ -1,0 +1,81 @@
+// The specification's two main rules, said of any group of items. They don't mention chains, so a
+// mistake in the definition of one would show up here.
+
+part of bradleyterry
+
+// If nobody in a group ever met an outsider, no member is ranked against one.
+pub proof fn strangers_are_never_ranked<Item: Key + Copy + Owned>(
+  ranking: Ranking<Item>,
+  group: [Item],
+  member: Item,
+  outsider: Item,
+  is_ordered: Bool,
+) {
+  require every c in ranking.input { c.count == 0 or group.has(c.first) == group.has(c.second) }
+  require group.has(member), not group.has(outsider)
+  require is_named(member, ranking.input), is_named(outsider, ranking.input)
+
+  claim if ranking.predict(member, outsider, is_ordered) returns said { said is some(:unlinked) }
+  claim ranking.lead(member, outsider) is none, ranking.single_table() is none
+  claim every here: Place {
+    every there: Place {
+      if here.holds(ranking.pools, member) and there.holds(ranking.pools, outsider) {
+        here.pool != there.pool
+      }
+    }
+  }
+
+  chains.carries(arrows_of(ranking.input), member, outsider, item => group.has(item))
+  chains.carries(both_ways(arrows_of(ranking.input)), member, outsider, item => group.has(item))
+}
+
+// If a group never lost or tied against the rest, no member shares a tier with an outsider, trails
+// one or has a finite lead over one. And a member is above each outsider that it beat.
+pub proof fn the_unbeaten_stand_apart<Item: Key + Copy + Owned>(
+  ranking: Ranking<Item>,
+  group: [Item],
+  member: Item,
+  outsider: Item,
+  is_ordered: Bool,
+) {
+  spec has_met = any c in ranking.input {
+    c.count > 0
+      and ((c.first, c.second) == (member, outsider) or (c.second, c.first) == (member, outsider))
+  }
+
+  require every c in ranking.input {
+    if c.count > 0 and group.has(c.first) != group.has(c.second) {
+      c.outcome == if group.has(c.first) { Outcome.first_won } else { Outcome.second_won }
+    }
+  }
+
+  require group.has(member), not group.has(outsider)
+  require is_named(member, ranking.input), is_named(outsider, ranking.input)
+
+  claim if ranking.predict(member, outsider, is_ordered) returns said {
+    said is some(:first_above) or (not has_met and said is some(:undecided | :unlinked))
+  }
+
+  claim if ranking.predict(outsider, member, is_ordered) returns said {
+    said is some(:second_above) or (not has_met and said is some(:undecided | :unlinked))
+  }
+
+  claim ranking.lead(member, outsider) is none, ranking.lead(outsider, member) is none
+  claim ranking.single_table() is none
+  claim every here: Place {
+    every there: Place {
+      if here.holds(ranking.pools, member) and there.holds(ranking.pools, outsider) {
+        (here.pool != there.pool or here.tier != there.tier)
+          and if has_met {
+            here.pool == there.pool
+              and ranking.pools[here.pool].tiers[here.tier].level
+                < ranking.pools[there.pool].tiers[there.tier].level
+          }
+      }
+    }
+  }
+
+  chains.carries(arrows_of(ranking.input), outsider, member, item => not group.has(item))
+  chains.arrows_lead(arrows_of(ranking.input))
+  prove if has_met { arrows_of(ranking.input).has((member, outsider)) }
+}
