@@ -13,6 +13,7 @@ fn expect_at_peak(comparisons: [Comparison<Int>]) {
   var excess = Map<Int, F64>(), first_excess = 0.0, tie_excess = 0.0
   for c in comparisons {
     some(:chances(chances)) = ranking.predict(c.first, c.second, c.is_ordered) else continue
+    expect (chances.first_wins + chances.second_wins + (chances.tie else 0.0)).is_near(1.0, 1e-12)
     score = match c.outcome {
       :first_won => 1.0
       :second_won => 0.0

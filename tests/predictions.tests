@@ -34,6 +34,13 @@ test "the order advantage only goes to an item that comes first" {
   expect is_about(ranking.predict(2, 1, is_ordered: true), 0.75, 0.25, 0.0)
 }
 
+test "with no order advantage, it doesn't matter who comes first" {
+  // The advantage is confounded, unbounded, and never seen.
+  ranking = fit(results(each("a>b! a>b! a<b!", "a>b! a>b! b>a!", "a>b a>b b>a")))
+  expect is_about(ranking.predict("a", "b", is_ordered: true), 2.0 / 3.0, 1.0 / 3.0, 0.0)
+  expect is_about(ranking.predict("b", "a", is_ordered: true), 1.0 / 3.0, 2.0 / 3.0, 0.0)
+}
+
 test "ties that were counted as halves get no chance" {
   expect is_about(fit(results("a>b a=b")).predict("a", "b"), 0.75, 0.25, none)
 }

@@ -1,4 +1,4 @@
-import bradleyterry { Comparison, Ranking, fit, tallies, tie, win }
+import bradleyterry { Comparison, Standing, fit, tallies, tie, win }
 import ./helpers { Drawn, comparisons_of, has_chain, place_of, results }
 
 // Writes each tier as its level and its items, with "|" between pools.
@@ -51,6 +51,10 @@ fn expect_follows_chains(comparisons: [Comparison<Int>]) {
 
     is_unbeaten = items.all(b => has_chain(comparisons, a, b) or not has_chain(comparisons, b, a))
     expect (place_of(ranking, a).level == 0) == is_unbeaten
+
+    above = items.filter(b => has_chain(comparisons, b, a) and not has_chain(comparisons, a, b))
+    expect place_of(ranking, a).level
+      == (above.map(b => place_of(ranking, b).level + 1).max() else 0)
   }
 }
 
@@ -71,4 +75,25 @@ test "they do so for every pattern of wins among four items" {
 
     expect_follows_chains(comparisons)
   }
+}
+
+test "pools, tiers of one level and items of one rank are listed as they first appear" (
+  drawn: List<Drawn>,
+) {
+  comparisons = comparisons_of(drawn)
+  named = comparisons.flat_map(c => [c.first, c.second])
+  pools = fit(comparisons).pools
+  expect pools
+    .map(pool => first_seen(named, pool.tiers.flat_map(tier => tier.standings)))
+    .is_sorted()
+  for pool in pools {
+    expect pool.tiers.map(tier => (tier.level, first_seen(named, tier.standings))).is_sorted()
+    for tier in pool.tiers {
+      expect tier.standings.map(s => (s.rank, first_seen(named, [s]))).is_sorted()
+    }
+  }
+}
+
+fn first_seen(named: [Int], standings: [Standing<Int>]) -> Int {
+  named.find_where(item => standings.any(s => s.item == item)) else panic("none of them was named")
 }
