@@ -80,10 +80,10 @@ fn ties_of(solution: Solution, tie_support: TieSupport) -> Ties {
     :determined => {
       term = shared_estimate(solution, parameters => parameters.tie)
       chance = 1.0 / (1.0 + 2.0 * (-term.value).exp())
-      :estimated(Estimate {
-        value: chance,
-        standard_error: term.standard_error * chance * (1.0 - chance),
-      })
+
+      // Subtracting from 1 would give no error at all to a chance that rounds to 1.
+      rest = 1.0 / (1.0 + term.value.exp() / 2.0)
+      :estimated(Estimate { value: chance, standard_error: term.standard_error * chance * rest })
     }
     :no_ties => :no_ties
     :unbounded => :counted_as_halves

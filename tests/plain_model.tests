@@ -3,7 +3,7 @@
 
 import bradleyterry { Comparison, Outcome, Ranking, fit, in_order }
 import random
-import ./helpers { Drawn, comparisons_of, has_chain }
+import ./helpers { Drawn, comparisons_of, has_chain, numbered_results }
 
 // The parameters are a strength for each item, then the order advantage, then the tie term.
 type Plain { item_count: Int, values: List<F64>, fits_order: Bool, fits_ties: Bool }
@@ -26,7 +26,12 @@ fn Plain.of(ranking: Ranking<Int>, item_count: Int) -> Plain {
   }
 
   if ranking.ties is :estimated(chance) {
-    plain.values[item_count + 1] = (2.0 * chance.value / (1.0 - chance.value)).ln()
+    // The odds are read from a prediction between equals, since a chance near 1 has too few digits.
+    anyone = ranking.pools[0].tiers[0].standings[0].item
+    some(:chances(equals)) = ranking.predict(anyone, anyone) else panic("it's in its own tier")
+    tie = equals.tie else panic("ties were fitted")
+    expect chance.value.is_near(tie, 1e-14 * tie)
+    plain.values[item_count + 1] = (tie / equals.first_wins).ln()
     plain.fits_ties = true
   }
 
@@ -114,7 +119,8 @@ fn expect_matches(comparisons: [Comparison<Int>], item_count: Int) {
 
   if ranking.ties is :estimated(chance) {
     error = covariance[item_count + 1][item_count + 1].sqrt()
-    expect is_close(chance.standard_error, error * chance.value * (1.0 - chance.value))
+    odds = plain.values[item_count + 1].exp()
+    expect is_close(chance.standard_error, error * 2.0 * odds / (2.0 + odds).powi(2))
   }
 
   for standings in tiers {
@@ -151,6 +157,10 @@ test "a fit is the peak of the likelihood, with the errors that its curvature gi
   drawn: List<Drawn>,
 ) {
   expect_matches(comparisons_of(drawn), 6)
+}
+
+test "so is a fit in which equals nearly always tie" {
+  expect_matches(numbered_results("0=2! 2=4*13 0=3*56 0<1! 0<4! 2=1!*77 4<1*7 1<3!*2"), 5)
 }
 
 // Item i has a strength of i / item_count. The order advantage is 0.4, and equals tie 1 time in 5.

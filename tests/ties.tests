@@ -1,5 +1,5 @@
 import bradleyterry { fit, tie, win }
-import ./helpers { results, strength_of }
+import ./helpers { numbered_results, results, strength_of }
 
 fn verdict(text: Str) -> Str {
   match fit(results(text)).ties {
@@ -34,6 +34,12 @@ test "a lone pair's lead is the log of its odds, however often it tied" {
   strength = strength_of(fit([win(1, 2, 6), win(2, 1, 2), tie(1, 2, each(1, 5, 1_000_000))]), 1)
   expect strength.value.is_near(3.0.ln() / 2.0, 1e-9)
   expect strength.standard_error.is_near((1.0 / 6.0 + 1.0 / 2.0).sqrt() / 2.0, 1e-9)
+}
+
+test "a chance of a tie that rounds to 1 isn't said to be certain" {
+  text = "2=1 4=3*most 3<4!*most 5<1!*most 0>4!*most 5=3!*most 2<0! 0=1!*most 2<5!*most 4>2!*most"
+  :estimated(chance) = fit(numbered_results(text)).ties else panic("it wasn't estimated")
+  expect chance.value == 1.0 and chance.standard_error > 0.0
 }
 
 test "a win and a tie count as one and a half wins to a half" {
