@@ -119,6 +119,7 @@ pub proof fn widens<T: Key + Copy + Owned>(arrows: [(T, T)], more: [(T, T)]) {
     }
   }
 
+  // Each arrow is a chain among the others.
   arrows_lead(more)
   translates(arrows, more, item => item)
 }

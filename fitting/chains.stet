@@ -57,8 +57,7 @@ pub fn Arrows.lead_to_all(self, from: Int, goals: [Int]) -> Bool {
 
   var seen = Set.of([from]), queue: List<Int> = [from], done = 0
   proof leads_to_itself(@pairs, from)
-  for at, goal in goals {
-    invariant every earlier in goals[..at] { leads_to(@pairs, from, earlier) }
+  for goal in goals {
     invariant @is_search(from, seen, queue, done)
 
     while not seen.has(goal) {

@@ -17,11 +17,7 @@ pub fn grouped(group_count: Size, group_of: [Int]) -> List<List<Int>> {
   claim result.size == group_count, is_grouping(result, group_of)
 
   var groups = List.filled(group_count, List<Int>())
-  for member, group in group_of {
-    invariant groups.size == group_count and is_grouping(groups, group_of[..member])
-
-    groups[group].push(member)
-  }
+  for member, group in group_of { groups[group].push(member) }
 
   groups
 }

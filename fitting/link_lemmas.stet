@@ -8,6 +8,7 @@ proof fn condense(arrows: [(Int, Int)], tiers: [List<Int>], tier_of: [Int], betw
   require is_chained(tier_of, arrows), are_between(between, tier_of, arrows)
   claim condenses(arrows, tier_of, between)
 
+  // An arrow between items stays in a tier, or follows an arrow between tiers.
   chains.arrows_lead(between)
   prove every (a, b) in arrows { leads_to(between, tier_of[a], tier_of[b]) } by {
     chains.leads_to_itself(between, tier_of[a])
@@ -15,6 +16,7 @@ proof fn condense(arrows: [(Int, Int)], tiers: [List<Int>], tier_of: [Int], betw
 
   chains.translates(arrows, between, item => tier_of.get(item) else 0)
 
+  // An arrow between tiers joins their first items.
   prove every (a, b) in arrows { leads_to(arrows, tiers[tier_of[a]][0], tiers[tier_of[b]][0]) } by {
     chains.leads_on(arrows, tiers[tier_of[a]][0], a, b)
     chains.leads_through(arrows, tiers[tier_of[a]][0], b, tiers[tier_of[b]][0])
@@ -22,6 +24,7 @@ proof fn condense(arrows: [(Int, Int)], tiers: [List<Int>], tier_of: [Int], betw
 
   chains.translates(between, arrows, tier => tiers.get(tier)?.first() else 0)
 
+  // So go to the first item of one tier, on to the first of the other, and from there to `b`.
   prove every a, own in tier_of {
     every b, other in tier_of {
       if leads_to(between, own, other) { leads_to(arrows, a, b) }

@@ -94,13 +94,7 @@ fn arrows_of(matchups: [Matchup]) -> List<(Int, Int)> {
   }
 
   var arrows = List<(Int, Int)>()
-  for at, matchup in matchups {
-    invariant every a: Int {
-      every b: Int {
-        arrows.has((a, b)) == matchups[..at].any(m => m.has_arrow(a, b))
-      }
-    }
-
+  for matchup in matchups {
     if matchup.first_wins + matchup.ties > 0 { arrows.push((matchup.first, matchup.second)) }
     if matchup.second_wins + matchup.ties > 0 { arrows.push((matchup.second, matchup.first)) }
   }
