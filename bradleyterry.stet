@@ -5,6 +5,7 @@ pub module
 part comparisons, ranking, predictions, surprises, concerns, rules, promises, ranking_lemmas
 
 import ./fitting/chains { both_ways, connects, leads_to }
+import ./fitting/groups
 import ./fitting/links { Links }
 import ./fitting/matchups { Matchup, Merger }
 import ./fitting/model { Pairing, Parameters, Sample, Term }

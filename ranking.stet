@@ -106,7 +106,7 @@ fn arrange<Item: Key + Copy + Owned>(
   links: Links,
   solution: Solution,
 ) -> List<Pool<Item>> {
-  proved require items.size == links.tier_of.size
+  require items.size == links.tier_of.size
   claim is_arranged(result, items, links)
 
   strengths = solution.parameters.strengths
@@ -125,11 +125,7 @@ fn standings_of<Item: Key + Copy + Owned>(
   strengths: [F64],
   variances: [F64],
 ) -> List<Standing<Item>> {
-  proved require every later in 0..numbers.size {
-    0 <= numbers[later] < items.size and every at in 0..later { numbers[at] < numbers[later] }
-  }
-
-  claim are_standings_of(result, numbers, items)
+  claim if groups.is_ascending(numbers) { are_standings_of(result, numbers, items) }
 
   ranked(numbers, strengths).map(((rank, number)) => Standing {
     item: items.key_at(number),

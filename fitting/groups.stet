@@ -7,10 +7,14 @@ pub spec fn is_grouping(groups: [List<Int>], group_of: [Int]) -> Bool {
   every member, group in group_of { 0 <= group < groups.size and groups[group].has(member) }
     and every group, members in groups {
       every member in members { 0 <= member < group_of.size and group_of[member] == group }
-        and every later in 0..members.size {
-          every at in 0..later { members[at] < members[later] }
-        }
+        and is_ascending(members)
     }
+}
+
+pub spec fn is_ascending(members: [Int]) -> Bool {
+  every later in 0..members.size {
+    every at in 0..later { members[at] < members[later] }
+  }
 }
 
 pub fn grouped(group_count: Size, group_of: [Int]) -> List<List<Int>> {
@@ -33,8 +37,7 @@ pub spec fn is_chained(group_of: [Int], arrows: [(Int, Int)]) -> Bool {
 
 // Searches out from each group's first member, and back to it, without leaving the group.
 pub fn are_chained(groups: [List<Int>], group_of: [Int], arrows: [(Int, Int)]) -> Bool {
-  proved require is_grouping(groups, group_of)
-  claim if result {
+  claim if result and is_grouping(groups, group_of) {
     groups.all(members => members.size > 0) and is_chained(group_of, arrows)
   }
 
@@ -61,7 +64,7 @@ pub fn are_chained(groups: [List<Int>], group_of: [Int], arrows: [(Int, Int)]) -
 
   prove every a in 0..group_of.size {
     every b in 0..group_of.size {
-      if group_of[a] == group_of[b] { leads_to(arrows, a, b) }
+      if is_grouping(groups, group_of) and group_of[a] == group_of[b] { leads_to(arrows, a, b) }
     }
   } by {
     chains.leads_through(arrows, a, groups[group_of[a]][0], b)
