@@ -136,6 +136,7 @@ proof fn numbers_keep_chains<Item: Key + Copy + Owned>(
   numbered: [Comparison<Int>],
   arrows: [(Int, Int)],
 ) {
+  require chains.fit_in_ints(arrows)
   require is_numbering(numbered, items, comparisons)
   require every a: Int {
     every b: Int { arrows.has((a, b)) == beat_or_tied(numbered, a, b) }
@@ -143,12 +144,17 @@ proof fn numbers_keep_chains<Item: Key + Copy + Owned>(
 
   claim has_same_chains(arrows, items, comparisons)
 
+  // Each arrow comes from one comparison. An importer's proof needs all of these steps.
   prove every (a, b) in arrows {
     0 <= a < items.size
       and 0 <= b < items.size
       and beat_or_tied(comparisons, items.key_at(a), items.key_at(b))
   } by {
+    prove beat_or_tied(numbered, a, b)
     at = numbered.find_where(c => c.has_arrow(a, b)) else 0
+    prove numbered[at].has_arrow(a, b)
+    prove items.key_at(numbered[at].first) == comparisons[at].first
+    prove items.key_at(numbered[at].second) == comparisons[at].second
     prove comparisons[at].has_arrow(items.key_at(a), items.key_at(b))
   }
 

@@ -96,3 +96,9 @@ spec fn Arrows.is_search(self, from: Int, seen: Set<Int>, queue: [Int], done: In
       if queue[..done].has(a) { seen.has(b) }
     }
 }
+
+// A proof's numbers have no limit, but a chain's items do. The prover works that out for this
+// package alone, and needs to be told when it proves the claims for an importer.
+pub spec fn fit_in_ints(arrows: [(Int, Int)]) -> Bool {
+  every (a, b) in arrows { 0 <= a <= Size.max_items() and 0 <= b <= Size.max_items() }
+}

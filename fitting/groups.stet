@@ -28,7 +28,7 @@ pub fn grouped(group_count: Size, group_of: [Int]) -> List<List<Int>> {
 
 // Chains lead from each member of a group to all the others.
 pub spec fn is_chained(group_of: [Int], arrows: [(Int, Int)]) -> Bool {
-  every a in 0..group_of.size {
+  chains.fit_in_ints(arrows) and group_of.size <= Size.max_items() and every a in 0..group_of.size {
     every b in 0..group_of.size {
       if group_of[a] == group_of[b] { leads_to(arrows, a, b) }
     }
@@ -37,7 +37,7 @@ pub spec fn is_chained(group_of: [Int], arrows: [(Int, Int)]) -> Bool {
 
 // Searches out from each group's first member, and back to it, without leaving the group.
 pub fn are_chained(groups: [List<Int>], group_of: [Int], arrows: [(Int, Int)]) -> Bool {
-  claim if result and is_grouping(groups, group_of) {
+  claim if result and is_grouping(groups, group_of) and chains.fit_in_ints(arrows) {
     groups.all(members => members.size > 0) and is_chained(group_of, arrows)
   }
 

@@ -4,6 +4,7 @@ part of links
 
 // Inside a tier there's always a chain, so any item can stand for its tier.
 proof fn condense(arrows: [(Int, Int)], tiers: [List<Int>], tier_of: [Int], between: [(Int, Int)]) {
+  require tier_of.size <= Size.max_items(), tiers.size <= Size.max_items()
   require is_grouping(tiers, tier_of), tiers.all(items => items.size > 0)
   require is_chained(tier_of, arrows), are_between(between, tier_of, arrows)
   claim condenses(arrows, tier_of, between)
@@ -36,6 +37,7 @@ proof fn condense(arrows: [(Int, Int)], tiers: [List<Int>], tier_of: [Int], betw
 }
 
 proof fn chains_go_down(between: [(Int, Int)], pool_of: [Int], levels: [Int]) {
+  require levels.size <= Size.max_items()
   require every (own, other) in between { is_below(other, own, pool_of, levels) }
   claim every own: Int {
     every other: Int {

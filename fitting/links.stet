@@ -46,9 +46,13 @@ pub type Links {
 
 // A chain of the arrows `between` tiers joins two of them just if a chain joins their items.
 spec fn condenses(arrows: [(Int, Int)], tier_of: [Int], between: [(Int, Int)]) -> Bool {
-  every a, own in tier_of {
-    every b, other in tier_of { leads_to(between, own, other) == leads_to(arrows, a, b) }
-  }
+  chains.fit_in_ints(arrows)
+    and chains.fit_in_ints(between)
+    and tier_of.size <= Size.max_items()
+    and tier_of.all(tier => 0 <= tier <= Size.max_items())
+    and every a, own in tier_of {
+      every b, other in tier_of { leads_to(between, own, other) == leads_to(arrows, a, b) }
+    }
 }
 
 pub type Relation = same_tier | above | below | undecided | unlinked

@@ -1,0 +1,38 @@
+#!/bin/sh
+# A program that imports the package has to be provable, both with no claims of its own and with
+# claims that rest on the package's, for an item type that the package has never seen.
+set -eu
+package=$PWD
+scratch=$(mktemp -d)
+trap 'rm -rf "$scratch"' EXIT
+
+cd "$scratch"
+stet new user tool empty
+cd user
+stet add "$package" stats/bradleyterry
+
+cat > src/main.stet <<'END'
+import stats/bradleyterry { Comparison, fit, tie }
+
+data Player { name: Text, team: u8 }
+
+fn tiers_in_first_pool(results: [Comparison<Player>]) -> Int {
+  claim if results.any(c => c.first == c.second) { fails }
+  claim if succeeds { result > 0 }
+
+  ranking = fit(results)
+  pool = ranking.pools.first() else return 1
+  pool.tiers.size
+}
+
+fn main() {
+  results = [tie(Player { name: "ann", team: 1 }, Player { name: "bo", team: 2 })]
+  Console.print("{tiers_in_first_pool(results)}")
+}
+END
+stet prove --thorough
+
+# The same program, with no claims.
+grep -v '^  claim ' src/main.stet > without_claims
+mv without_claims src/main.stet
+stet prove
