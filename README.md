@@ -80,20 +80,49 @@ of 5,000 items takes 5 s, and one of 10,000 takes a minute and 1 GB.
 [bench/main.stet](bench/main.stet) times several shapes of data.
 
 ## What's proved and what's tested
-Proved, for items that are Ints, and for calls that return:
+The proofs are for items that are Ints, and for calls that return. Nothing proves that `fit` returns
+a ranking, and no proof is about the value of a strength, an error or a chance.
+[rules.stet](rules.stet) defines the words that the claims use.
+
+**Proved:**
 - Every tally, from `tallies` or in a ranking's pools, is exactly the item's wins, losses and ties in
   the input. `tallies` lists just the items that the input names.
-- `fit` refuses any input that compares an item with itself.
+- `fit` refuses an input for its size exactly when it's over 2^29 comparisons. Otherwise it gives
+  `:compared_with_itself` exactly when an item is, with the index of the first such comparison.
 - `concerns` is empty exactly when the ranking has one pool, no second tier, and no order advantage
   or tie term that had to be left out.
 
-The rest is only tested:
-- Pools, tiers and which pairs get numbers agree with a plain search for chains, on generated results.
-  Pools and tiers also do on every pattern of wins among four items, and list each item once.
-- Strengths and standard errors agree with a plain model that uses full matrices, and with two
-  published fits. In simulated leagues, about 95% of estimates are within two errors of the truth.
-- The order advantage and the tie term are fitted exactly when a plain search among three items finds
-  that the results limit them.
-- Chances add up to 1, and the surprises are the results that were predicted least.
-- The search settles, even with counts in the billions. Every fit is also checked as it runs: it's only
-  returned once a further step would move it by less than a millionth of a standard error.
+**Checked on every call of `fit`,** by a check that's proved to be enough. The searches that find the
+pools and tiers aren't proved, and `fit` would panic if they were wrong.
+- The pools list each item of the input once, and no other. No pool or tier is empty.
+- Two items share a pool exactly when a chain of comparisons links them. They share a tier exactly
+  when chains of wins and ties lead both ways. If a chain leads only one way, its start is in an
+  earlier tier with a smaller level. An item has a strength exactly when it isn't alone in its tier.
+
+**Proved of any ranking that passed that check:**
+- `predict` gives chances, and `lead` gives a number, exactly when chains lead both ways. `predict`
+  puts one item above the other exactly when a chain leads only from it, and says `:unlinked` exactly
+  when no chain of comparisons links them. Neither answers for an item that the input doesn't name.
+- `single_table` gives a table exactly when there are items and chains lead from each to all the
+  others. It then has every item.
+- Each surprise is the input's comparison at its index, and is between two items of one tier.
+- If a group never met the rest, no member shares a pool with an outsider or is put above or below
+  one. If it never lost or tied against the rest, no member shares a tier with an outsider, is put
+  below one or gets a chance or a lead against one, and a member is above each outsider that it beat.
+  These two are in [promises.stet](promises.stet).
+
+**Only tested:**
+- A tier's exact level, and the order in which pools, tiers of one level and items are listed. Pools,
+  tiers and levels agree with a plain search for chains, on generated results and on every pattern of
+  wins among four items. The check accepts the tiers of a million items.
+- Strengths, ranks and standard errors agree with a plain model that uses full matrices. Two
+  published fits are matched. In simulated leagues, about 95% of estimates are within two errors of
+  the truth.
+- The order advantage and the tie term are fitted exactly when a plain search finds that the results
+  limit them. That's tried on up to three tiers of up to five items, in one pool or several.
+- Chances add up to 1. The surprises are the results that were predicted least, and equally likely
+  ones keep the input's order.
+- Which concerns are listed.
+- The search settles on 155,000 random inputs that mix counts of 1 with counts in the billions, but
+  `:did_not_converge` isn't ruled out. Every fit is also checked as it runs: it's only returned once a
+  further step would move it by less than a millionth of a standard error.
