@@ -43,8 +43,23 @@ fn large_tier_is_right() -> Bool {
     and lead.standard_error.is_near((F64(size - 1) * 4.0 / 3.0).sqrt(), 1e-6)
 }
 
+// Every other step of this ladder is steep, so its ends are over 10,000 from its mean. The steps in
+// between are known to within a few parts in 100,000.
+fn tall_ladder_is_right() -> Bool {
+  (size, wins) = (2000, 4_000_000_000)
+  losses = List.filled_by(size - 1, item => if item % 2 == 0 { 1 } else { wins - item * 999_983 })
+  var comparisons = List<Comparison<Int>>()
+  for item, count in losses {
+    comparisons.extend([win(item, item + 1, u32(wins)), win(item + 1, item, u32(count))])
+  }
+
+  lead = fit(comparisons).lead(0, size - 1) else return false
+  lead.value.is_near(losses.sum(count => (F64(wins) / F64(count)).ln()), 1e-6)
+}
+
 fn main() {
   if not long_chain_is_right() { panic("the long chain was ranked wrongly") }
   if not many_unbeaten_rings_are_right() { panic("the unbeaten rings were ranked wrongly") }
   if not large_tier_is_right() { panic("the large tier was fitted wrongly") }
+  if not tall_ladder_is_right() { panic("the tall ladder was fitted wrongly") }
 }
