@@ -4,6 +4,7 @@
 // The strengths' part of it is a Laplacian for each tier. Each shared term adds a row and a column,
 // and so adds one product of a direction with itself to the inverse.
 
+import arrays
 import math
 import ./laplacian { Factor, Inverse, Laplacian }
 import ./links { Links }
@@ -22,6 +23,13 @@ fn Weight.of_lead(self) -> F64 { @first_second + (@first_tie + @second_tie) / 4.
 fn Weight.changes(self, direction: Parameters) -> (F64, F64, F64) {
   lead = direction.lead(@pairing)
   (lead, lead / 2.0 - direction.tie, -lead / 2.0 - direction.tie)
+}
+
+// What this sample adds to the square of a direction's length, leaving out `slack` of each change.
+fn Weight.square(self, direction: Parameters, slack: F64 = 0.0) -> F64 {
+  (a, b, c) = @changes(direction)
+  [x, y, z] = arrays.map([a, b, c], change => max(change.abs() - slack, 0.0))
+  @first_second * x * x + @first_tie * y * y + @second_tie * z * z
 }
 
 pub type Information { item_count: Size, weights: List<Weight> }
@@ -62,12 +70,13 @@ fn Information.times(self, direction: Parameters) -> Parameters {
 
 // A direction's length in standard errors. As a sum of squares, it can't be rounded below 0.
 fn Information.length(self, direction: Parameters) -> F64 {
-  square = math.sum_of(@weights, weight => {
-    (a, b, c) = weight.changes(direction)
-    weight.first_second * a * a + weight.first_tie * b * b + weight.second_tie * c * c
-  })
+  math.sum_of(@weights, weight => weight.square(direction)).sqrt()
+}
 
-  square.sqrt()
+// The square of a step's length, without the part that's too fine for the parameters to hold. Far
+// from a tier's mean, the nearest float can miss the peak by more than the search would allow.
+pub fn Information.squared_move(self, parameters: Parameters, step: Parameters) -> F64 {
+  math.sum_of(@weights, weight => weight.square(step, slack: parameters.grain(weight.pairing)))
 }
 
 fn Information.diagonal(self) -> Parameters {

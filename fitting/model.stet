@@ -101,6 +101,12 @@ pub fn Parameters.lead(self, pairing: Pairing) -> F64 {
     + if pairing.is_ordered { @order } else { 0.0 }
 }
 
+// How far rounding can keep a lead from any given value.
+pub fn Parameters.grain(self, pairing: Pairing) -> F64 {
+  size = @strengths[pairing.first].abs() + @strengths[pairing.second].abs() + @order.abs()
+  2.0 * F64.epsilon() * size
+}
+
 // The logarithms of the ratio, shifted so that the largest is 0 and no power of e can overflow.
 fn Parameters.exponents(self, pairing: Pairing) -> ByOutcome {
   half_lead = @lead(pairing) / 2.0

@@ -29,14 +29,17 @@ pub fn most_likely(samples: [Sample], links: Links, terms: [Term], max_steps: Si
     step = rough_step else {
       solver = information.factor(links, terms)
       exact_step = solver.solve(gradient)
-      if seems_settled and exact_step.dot(gradient) < tolerance {
+      if seems_settled and information.squared_move(parameters, exact_step) < tolerance {
+        // The step before may have been rough, and this one removes what that left.
+        parameters.add_scaled(exact_step, 1.0)
+        parameters.center(links)
         return Solution { parameters, covariance: solver.covariance(links) }
       }
 
       exact_step
     }
 
-    squared_length = step.dot(gradient)
+    squared_length = information.squared_move(parameters, step)
     if not squared_length.is_finite() { return none }
     scale = improving_scale(parameters, step, samples)
     parameters.add_scaled(step, scale)
