@@ -76,3 +76,18 @@ test "of two pools with the same results, the earlier result is listed first" (d
     if index < own.size { expect listed[at..].has(2 * own.size - 1 - index) }
   }
 }
+
+// Each item beats the next at odds of a billion to 1.
+fn steep_ladder(top: Int, steps: Int) -> List<Comparison<Int>> {
+  var comparisons = List<Comparison<Int>>()
+  for item in top..top + steps {
+    comparisons.extend([win(item, item + 1, 1_000_000_000), win(item + 1, item)])
+  }
+
+  comparisons
+}
+
+test "the greater of two upsets comes first, though both chances round to 0" {
+  ranking = fit([win(50, 0), win(60, 0)] + steep_ladder(0, 60))
+  expect ranking.most_surprising(2).map(s => (s.index, s.chance)) == [(1, 0.0), (0, 0.0)]
+}
