@@ -78,9 +78,9 @@ test "of two pools with the same results, the earlier result is listed first" (d
 }
 
 // Each item beats the next at odds of a billion to 1.
-fn steep_ladder(top: Int, steps: Int) -> List<Comparison<Int>> {
+fn steep_ladder(steps: Int) -> List<Comparison<Int>> {
   var comparisons = List<Comparison<Int>>()
-  for item in top..top + steps {
+  for item in 0..steps {
     comparisons.extend([win(item, item + 1, 1_000_000_000), win(item + 1, item)])
   }
 
@@ -88,6 +88,28 @@ fn steep_ladder(top: Int, steps: Int) -> List<Comparison<Int>> {
 }
 
 test "the greater of two upsets comes first, though both chances round to 0" {
-  ranking = fit([win(50, 0), win(60, 0)] + steep_ladder(0, 60))
+  ranking = fit([win(50, 0), win(60, 0)] + steep_ladder(60))
   expect ranking.most_surprising(2).map(s => (s.index, s.chance)) == [(1, 0.0), (0, 0.0)]
+}
+
+type Rung = Int where 0 <= it <= 80
+
+// With no ties and no order, a win is less likely just when the winner trails by more. A lead
+// doesn't round to 0, as a chance does.
+test "wins are listed by how far the winner trails, however far that is" (
+  wins: List<(Rung, Rung)>,
+) {
+  drawn = wins.first_items(20).filter(((a, b)) => a != b).map(((a, b)) => win(Int(a), Int(b)))
+  comparisons = drawn + steep_ladder(80)
+  ranking = fit(comparisons)
+  leads = ranking.most_surprising(comparisons.size).map(s => {
+    ranking.lead(s.comparison.first, s.comparison.second)?.value else panic("they're in one tier")
+  })
+
+  expect leads.size == comparisons.size
+
+  // Favorites are left out, since chances near 1 count as equal.
+  for at, lead in leads {
+    if lead < 0.0 { expect leads[..at].all(earlier => earlier < lead + 1e-6) }
+  }
 }
