@@ -33,4 +33,5 @@
   not those that `lead` gives for other pairs.
 - Surprises are listed one for each comparison, by the chance of its outcome happening once. Equal
   chances keep the input's order, and a run of chances that are each within one part in a billion of
-  the next counts as equal. Wins over a lower tier, and ties that count as halves, are left out.
+  the next counts as equal. A chance that's too small for a float is given as 0, and is still listed
+  in its right place. Wins over a lower tier, and ties that count as halves, are left out.

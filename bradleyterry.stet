@@ -8,7 +8,7 @@ import ./fitting/chains { both_ways, connects, leads_to }
 import ./fitting/groups
 import ./fitting/links { Links }
 import ./fitting/matchups { Matchup, Merger }
-import ./fitting/model { Pairing, Parameters, Sample, Term }
+import ./fitting/model { ByOutcome, Pairing, Parameters, Sample, Term }
 import ./fitting/newton { Solution }
 import ./fitting/support { Cycles, OrderSupport, TieSupport }
 

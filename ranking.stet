@@ -97,8 +97,7 @@ fn shared_estimate(solution: Solution, term: fn(Parameters) -> F64) -> Estimate 
   }
 }
 
-// Strengths that are this close differ only by rounding. So do chances, in proportion to their
-// size.
+// Strengths that are this close differ only by rounding. So do the logarithms of chances.
 const rounding = 1e-9
 
 fn arrange<Item: Key + Copy + Owned>(

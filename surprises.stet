@@ -16,23 +16,28 @@ pub fn Ranking.most_surprising(self, limit: Size) -> List<Surprise<Item>> {
     @input.get(surprise.index) == c and c.count > 0 and are_on_one_scale(@input, c.first, c.second)
   }
 
+  parameters = @solution.parameters
   var candidates = List<(F64, Int)>()
   for index, comparison in @comparisons {
-    invariant every (_, at) in candidates {
-      0 <= at < index and @chance_of(@comparisons[at]) is not none
-    }
+    invariant every (_, at) in candidates { 0 <= at < index and @has_chance(@comparisons[at]) }
 
-    if @chance_of(comparison) is some(chance) { candidates.push((chance, index)) }
+    if @has_chance(comparison) {
+      log_chances = parameters.log_chances(pairing_of(comparison))
+      candidates.push((for_outcome(log_chances, comparison.outcome), index))
+    }
   }
 
-  least_likely(candidates, limit).map(((chance, index)) => Surprise {
-    index,
-    comparison: @comparisons[index].renamed(number => copy @items.key_at(number)),
-    chance,
+  least_likely(candidates, limit).map(((_, index)) => {
+    comparison = @comparisons[index]
+    Surprise {
+      index,
+      comparison: comparison.renamed(number => copy @items.key_at(number)),
+      chance: for_outcome(parameters.chances(pairing_of(comparison)), comparison.outcome),
+    }
   })
 }
 
-// Each candidate is a chance and an index.
+// Each candidate is the logarithm of a chance, and an index.
 fn least_likely(take candidates: List<(F64, Int)>, limit: Size) -> List<(F64, Int)> {
   claim result.size == min(limit, candidates.size)
   claim every (_, index) in result { candidates.any(candidate => candidate.1 == index) }
@@ -44,9 +49,7 @@ fn least_likely(take candidates: List<(F64, Int)>, limit: Size) -> List<(F64, In
     invariant is_permutation(ordered, given)
 
     var end = start + 1
-    while end < ordered.size and ordered[end].0 <= ordered[end - 1].0 * (1.0 + rounding) {
-      end += 1
-    }
+    while end < ordered.size and ordered[end].0 - ordered[end - 1].0 <= rounding { end += 1 }
 
     ordered[start..end].sort_by(((_, index)) => index)
     start = end
@@ -56,13 +59,20 @@ fn least_likely(take candidates: List<(F64, Int)>, limit: Size) -> List<(F64, In
   ordered
 }
 
-fn Ranking.chance_of(self, comparison: Comparison<Int>) -> F64? {
-  Comparison { first, second, outcome, is_ordered, count } = comparison
-  if count == 0 or @links.tier_of[first] != @links.tier_of[second] { return none }
-  chances = @chances(Pairing { first, second, is_ordered })
+fn Ranking.has_chance(self, comparison: Comparison<Int>) -> Bool {
+  comparison.count > 0
+    and @links.tier_of[comparison.first] == @links.tier_of[comparison.second]
+    and not (comparison.outcome == :tie and @ties is :counted_as_halves)
+}
+
+fn pairing_of(comparison: Comparison<Int>) -> Pairing {
+  Pairing { first: comparison.first, second: comparison.second, is_ordered: comparison.is_ordered }
+}
+
+fn for_outcome(numbers: ByOutcome, outcome: Outcome) -> F64 {
   match outcome {
-    :first_won => chances.first_wins
-    :second_won => chances.second_wins
-    :tie => chances.tie
+    :first_won => numbers.first
+    :second_won => numbers.second
+    :tie => numbers.tie
   }
 }

@@ -124,6 +124,13 @@ pub fn Parameters.chances(self, pairing: Pairing) -> ByOutcome {
   ByOutcome { first: ratio.first / total, second: ratio.second / total, tie: ratio.tie / total }
 }
 
+// The logarithms of the chances, which still differ when the chances themselves round to 0.
+pub fn Parameters.log_chances(self, pairing: Pairing) -> ByOutcome {
+  power = @exponents(pairing)
+  total = power.exp().total().ln()
+  ByOutcome { first: power.first - total, second: power.second - total, tie: power.tie - total }
+}
+
 // The gradient of the log-likelihood. For each item, that's its score less its expected score, with
 // a tie worth half a win.
 pub fn Parameters.gradient(self, samples: [Sample]) -> Parameters {
