@@ -44,3 +44,20 @@ test "solving undoes multiplying" (size: NodeCount, seed: u32) {
   solved = matrix.factor().solve(product)
   for i in 0..size { expect solved[i].is_near(x[i] - x[size - 1], 1e-10) }
 }
+
+// What reaches a node along a chain fades with each step. A processor can take 30 times as long
+// over a product that underflows, and nearly all of the work is in products of two entries.
+test "no two entries of a factor or its inverse have a product that underflows" (seed: u32) {
+  var rng = random.new(seed)
+  (size, reach) = (rng.between(2, 150), rng.between(1, 5))
+  var matrix = Laplacian.new(size)
+  for node in 1..size {
+    matrix.link(node, max(0, node - rng.between(1, reach)), (10.0 * rng.normal()).exp())
+    if node + 1 < size and rng.chance(0.9) { matrix.link(node, size - 1, 1000.0) }
+  }
+
+  factor = matrix.factor()
+  for entries in factor.rows + factor.invert().columns {
+    expect entries.all(entry => entry == 0.0 or entry * entry >= F64.smallest_normal())
+  }
+}
