@@ -69,8 +69,14 @@ fn finish_column(edit rows: [List<F64>], start: Size, column: Size) -> F64 {
   }
 
   root = pivot.sqrt()
-  for edit row in rows[column + 1..] { row[column] /= root }
+  for edit row in rows[column + 1..] { row[column] = unless_tiny(row[column] / root) }
   root
+}
+
+// Weight fades as it passes along a chain of nodes. It stops mattering long before products of it
+// underflow, and those would take the processor many times as long. No entry is negative.
+fn unless_tiny(entry: F64) -> F64 {
+  if entry < 1e-100 { 0.0 } else { entry }
 }
 
 simd fn weighted_sum(weights: [F64], vectors: [Lanes]) -> Lanes {
@@ -106,7 +112,7 @@ pub fn Factor.invert(self) -> Inverse {
     for i in start..@roots.size {
       var sums = weighted_sum(@rows[i][start..], panel)
       if i - start < width { sums[i - start] += 1.0 }
-      for edit sum in sums { sum /= @roots[i] }
+      for edit sum in sums { sum = unless_tiny(sum / @roots[i]) }
       panel.push(sums)
     }
 
