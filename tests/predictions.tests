@@ -79,3 +79,10 @@ test "numbers are given for just the pairs with chains both ways" (
     }
   }
 }
+
+// This runs out of time if each prediction looks at all that the champion beat.
+test "a champion is quickly put above each of a crowd that it beat" {
+  comparisons = List.filled_by(30_000, at => win(-1, at))
+  ranking = fit(comparisons)
+  expect comparisons.all(c => ranking.predict(c.first, c.second) == :first_above)
+}
