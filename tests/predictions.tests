@@ -1,4 +1,6 @@
-import bradleyterry { Chances, Prediction, fit, in_order, tallies, tie, win }
+import arrays
+import bradleyterry { Chances, Comparison, Prediction, fit, in_order, tallies, tie, win }
+import random
 import ./helpers { Drawn, comparisons_of, has_chain, results }
 
 fn is_about(prediction: Prediction?, first_wins: F64, second_wins: F64, tie: F64?) -> Bool {
@@ -85,4 +87,36 @@ test "a champion is quickly put above each of a crowd that it beat" {
   comparisons = List.filled_by(30_000, at => win(-1, at))
   ranking = fit(comparisons)
   expect comparisons.all(c => ranking.predict(c.first, c.second) == :first_above)
+}
+
+// A crowd beat a hub, which beat another crowd, and each member of a crowd beat a follower of its
+// own. No pair is far apart, so no prediction should have to look at a whole crowd.
+test "any pair is quickly predicted, whichever side of it a crowd is on" {
+  (crowd, hub) = (10_000, -1)
+  var comparisons = List<Comparison<Int>>()
+  for upper in 0..4 * crowd by 4 {
+    lower = upper + 2
+    comparisons.extend([win(upper, hub), win(hub, lower)])
+    comparisons.extend([win(upper, upper + 1), win(lower, lower + 1)])
+  }
+
+  ranking = fit(comparisons)
+  var rng = random.new(1)
+  for _ in 0..100_000 {
+    [a, b] = arrays.map([0, 1], _ => if rng.chance(0.2) { hub } else { rng.below(4 * crowd) })
+    if a == b { continue }
+    expect ranking.predict(a, b)
+      == if is_above_in_crowds(a, b) {
+        Prediction.first_above
+      } else if is_above_in_crowds(b, a) {
+        Prediction.second_above
+      } else {
+        Prediction.undecided
+      }
+  }
+}
+
+fn is_above_in_crowds(a: Int, b: Int) -> Bool {
+  is_follower = a >= 0 and a % 2 == 0 and b == a + 1
+  is_follower or ((a < 0 or a % 4 == 0) and (b < 0 or b % 4 >= 2))
 }
