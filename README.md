@@ -77,6 +77,8 @@ unlinked sets of drinks. Build it with `stet build demo/main.stet -o tmp/demo`, 
 Standard errors take time in proportion to the cube of the largest tier's size, and memory in
 proportion to its square. On one core, 5 million results among 300 items take under a second, a tier
 of 5,000 items takes 5 s, and one of 10,000 takes a minute and 1 GB.
+For two items in different tiers, `predict` searches from both ends for a chain of wins. That's quick
+if they're near each other, but at worst it visits every tier of their pool.
 [bench/main.stet](bench/main.stet) times several shapes of data.
 
 ## What's proved and what's tested

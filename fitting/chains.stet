@@ -51,51 +51,136 @@ pub fn Arrows.new(item_count: Size, pairs: [(Int, Int)]) -> Arrows {
   Arrows { graph, pairs: proof_only(pairs) }
 }
 
-// Searches breadth first, and no further than the last of the goals.
+// Searches no further than the last of the goals.
 pub fn Arrows.lead_to_all(self, from: Int, goals: [Int]) -> Bool {
   claim result == every goal in goals { leads_to(@pairs, from, goal) }
 
-  var seen = Set.of([from]), queue: List<Int> = [from], done = 0
+  var search = Search.new(from)
   proof leads_to_itself(@pairs, from)
   for goal in goals {
-    invariant @is_search(from, seen, queue, done)
+    invariant search.is_from(@pairs, from)
 
-    while not seen.has(goal) {
-      invariant @is_search(from, seen, queue, done)
+    while not search.seen.has(goal) {
+      invariant search.is_from(@pairs, from)
 
-      if done == queue.size {
-        proof carries(@pairs, from, goal, item => seen.has(item))
+      if search.is_over() {
+        proof carries(@pairs, from, goal, item => search.seen.has(item))
         return false
       }
 
-      item = queue[done]
-      for k, next in @graph.successors(item) {
-        invariant @is_search(from, seen, queue, done) and done < queue.size and queue[done] == item
-        invariant every earlier in @graph.successors(item)[..k] { seen.has(Int(earlier)) }
-
-        proof leads_on(@pairs, from, item, Int(next))
-        if not seen.has(Int(next)) {
-          seen.add(Int(next))
-          queue.push(Int(next))
-        }
-      }
-
-      done += 1
+      search.advance(self)
     }
   }
 
   true
 }
 
-spec fn Arrows.is_search(self, from: Int, seen: Set<Int>, queue: [Int], done: Int) -> Bool {
-  0 <= done <= queue.size
-    and seen.has(from)
-    and every item: Int { seen.has(item) == queue.has(item) }
-    and every item in queue { leads_to(@pairs, from, item) }
-    and every (a, b) in @pairs {
-      if queue[..done].has(a) { seen.has(b) }
+// Arrows that can also be followed backward.
+pub type Routes { pub readonly forward: Arrows, backward: Arrows }
+  claim every (from, to) in @forward.pairs { @backward.pairs.has((to, from)) }
+  claim every (to, from) in @backward.pairs { @forward.pairs.has((from, to)) }
+
+pub fn Routes.new(item_count: Size, pairs: [(Int, Int)]) -> Routes {
+  claim result.forward.pairs == pairs
+
+  Routes {
+    forward: Arrows.new(item_count, pairs),
+    backward: Arrows.new(item_count, flipped(pairs)),
+  }
+}
+
+// Searches from both ends until they meet. Each turn goes to the end that will then have done less
+// work, so that an item with a crowd of arrows is left until nothing else will do.
+pub fn Routes.lead(self, from: Int, to: Int) -> Bool {
+  claim result == leads_to(@forward.pairs, from, to)
+
+  proof reverses(@forward.pairs, @backward.pairs)
+  proof reverses(@backward.pairs, @forward.pairs)
+  proof leads_to_itself(@forward.pairs, from)
+  proof leads_to_itself(@backward.pairs, to)
+  var ahead = Search.new(from), behind = Search.new(to)
+  while not ahead.is_over() and not behind.is_over() {
+    invariant ahead.is_from(@forward.pairs, from) and behind.is_from(@backward.pairs, to)
+
+    meeting = if ahead.work_after_turn(@forward) <= behind.work_after_turn(@backward) {
+      ahead.advance_toward(@forward, behind)
+    } else {
+      behind.advance_toward(@backward, ahead)
+    }
+
+    if meeting is some(middle) {
+      proof leads_through(@forward.pairs, from, middle, to)
+      return true
+    }
+  }
+
+  proof if ahead.is_over() {
+    carries(@forward.pairs, from, to, item => ahead.seen.has(item))
+  }
+
+  proof if behind.is_over() {
+    carries(@backward.pairs, to, from, item => behind.seen.has(item))
+  }
+
+  ahead.seen.has(to) or behind.seen.has(from)
+}
+
+// A breadth-first search. It has followed the arrows from the first `done` items of its queue, and
+// there were `work` of those arrows.
+type Search { seen: Set<Int>, queue: List<Int>, done: Int = 0, work: Int = 0 }
+
+fn Search.new(from: Int) -> Search { Search { seen: Set.of([from]), queue: [from] } }
+
+fn Search.is_over(self) -> Bool { @done == @queue.size }
+
+fn Search.work_after_turn(self, arrows: Arrows) -> Int {
+  @work + arrows.graph.successors(@queue[@done]).size
+}
+
+// Follows the arrows from the next item in the queue.
+fn Search.advance(edit self, arrows: Arrows) {
+  require 0 <= @done < @queue.size
+
+  spec from = (old @queue)[0]
+  spec was_right = (old self).is_from(arrows.pairs, from)
+
+  claim if was_right { @is_from(arrows.pairs, from) }
+
+  @work = @work_after_turn(arrows)
+  item = @queue[@done]
+  for k, next in arrows.graph.successors(item) {
+    invariant @done == old @done and @done < @queue.size and @queue[@done] == item
+    invariant if was_right { @is_from(arrows.pairs, from) }
+    invariant every earlier in arrows.graph.successors(item)[..k] { @seen.has(Int(earlier)) }
+
+    proof if was_right { leads_on(arrows.pairs, from, item, Int(next)) }
+    if not @seen.has(Int(next)) {
+      @seen.add(Int(next))
+      @queue.push(Int(next))
+    }
+  }
+
+  @done += 1
+}
+
+// Also returns a newly found item that the other search has seen, if there is one.
+fn Search.advance_toward(edit self, arrows: Arrows, other: Search) -> Int? {
+  known = @queue.size
+  @advance(arrows)
+  @queue[known..].first_where(item => other.seen.has(item))
+}
+
+spec fn Search.is_from(self, pairs: [(Int, Int)], from: Int) -> Bool {
+  0 <= @done <= @queue.size
+    and @queue.first() == from
+    and every item: Int { @seen.has(item) == @queue.has(item) }
+    and every item in @queue { leads_to(pairs, from, item) }
+    and every (a, b) in pairs {
+      if @queue[..@done].has(a) { @seen.has(b) }
     }
 }
+
+pub fn flipped(arrows: [(Int, Int)]) -> List<(Int, Int)> { arrows.map(((from, to)) => (to, from)) }
 
 // A proof's numbers have no limit, but a chain's items do. The prover works that out for this
 // package alone, and needs to be told when it proves the claims for an importer.

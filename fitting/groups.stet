@@ -1,6 +1,6 @@
 // Numbered members that are sorted into numbered groups: items into tiers, and tiers into pools.
 
-import ./chains { Arrows, leads_to }
+import ./chains { Arrows, flipped, leads_to }
 
 // Each member is listed once, in its own group, in ascending order.
 pub spec fn is_grouping(groups: [List<Int>], group_of: [Int]) -> Bool {
@@ -72,5 +72,3 @@ pub fn are_chained(groups: [List<Int>], group_of: [Int], arrows: [(Int, Int)]) -
 
   true
 }
-
-pub fn flipped(arrows: [(Int, Int)]) -> List<(Int, Int)> { arrows.map(((from, to)) => (to, from)) }

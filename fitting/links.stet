@@ -9,8 +9,8 @@
 part link_lemmas
 
 import graph { Graph }
-import ./chains { Arrows, both_ways, connects, leads_to }
-import ./groups { are_chained, flipped, grouped, is_chained, is_grouping }
+import ./chains { Arrows, Routes, both_ways, connects, flipped, leads_to }
+import ./groups { are_chained, grouped, is_chained, is_grouping }
 import ./matchups { Matchup }
 
 // Tiers are numbered from the top level down.
@@ -27,7 +27,7 @@ pub type Links {
   pub readonly levels: List<Int>,
   pub readonly arrows: ProofOnly<List<(Int, Int)>>,
   // An arrow from each tier to the other tiers that it beat.
-  beaten: Arrows,
+  beaten: Routes,
 }
   claim is_grouping(@tiers, @tier_of), is_grouping(@pools, @pool_of)
   claim @pool_of.size == @tiers.size, @levels.size == @tiers.size
@@ -42,7 +42,7 @@ pub type Links {
         }
     }
   }
-  claim condenses(@arrows, @tier_of, @beaten.pairs)
+  claim condenses(@arrows, @tier_of, @beaten.forward.pairs)
 
 // A chain of the arrows `between` tiers joins two of them just if a chain joins their items.
 spec fn condenses(arrows: [(Int, Int)], tier_of: [Int], between: [(Int, Int)]) -> Bool {
@@ -88,7 +88,7 @@ pub fn Links.relation(self, a: Size, b: Size) -> Relation {
   if own == other { return :same_tier }
 
   // Wins only lead to later tiers, so there's just one direction to search.
-  if not @beaten.lead_to_all(min(own, other), [max(own, other)]) { return :undecided }
+  if not @beaten.lead(min(own, other), max(own, other)) { return :undecided }
   if own < other { :above } else { :below }
 }
 
@@ -165,7 +165,7 @@ fn checked(item_count: Size, arrows: [(Int, Int)], take proposal: Proposal) -> L
   either_way = between + flipped(between)
   if not are_chained(pools, pool_of, either_way) { return none }
 
-  beaten = Arrows.new(tiers.size, between)
+  beaten = Routes.new(tiers.size, between)
   proof {
     chains.widens(arrows, both_ways(arrows))
     chains.widens(either_way, both_ways(between))
