@@ -137,14 +137,13 @@ fn Search.work_after_turn(self, arrows: Arrows) -> Int {
   @work + arrows.graph.successors(@queue[@done]).size
 }
 
-// Follows the arrows from the next item in the queue.
-fn Search.advance(edit self, arrows: Arrows) {
+// Follows the arrows from the next item in the queue. It's inline, with no claim, because an
+// importer's proof of `fit` fails if it has to rest on one here (test/importer.sh).
+inline fn Search.advance(edit self, arrows: Arrows) {
   require 0 <= @done < @queue.size
 
   spec from = (old @queue)[0]
   spec was_right = (old self).is_from(arrows.pairs, from)
-
-  claim if was_right { @is_from(arrows.pairs, from) }
 
   @work = @work_after_turn(arrows)
   item = @queue[@done]
@@ -165,6 +164,13 @@ fn Search.advance(edit self, arrows: Arrows) {
 
 // Also returns a newly found item that the other search has seen, if there is one.
 fn Search.advance_toward(edit self, arrows: Arrows, other: Search) -> Int? {
+  require 0 <= @done < @queue.size
+
+  spec from = (old @queue)[0]
+
+  claim if (old self).is_from(arrows.pairs, from) { @is_from(arrows.pairs, from) }
+  claim if result is some(item) { @queue.has(item) and other.seen.has(item) }
+
   known = @queue.size
   @advance(arrows)
   @queue[known..].first_where(item => other.seen.has(item))

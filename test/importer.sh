@@ -25,9 +25,17 @@ fn tiers_in_first_pool(results: [Comparison<Player>]) -> Int {
   pool.tiers.size
 }
 
+fn has_lead_if_chances(results: [Comparison<Player>], one: Player, other: Player) -> Bool {
+  claim if succeeds { result }
+
+  ranking = fit(results)
+  ranking.predict(one, other) is not some(:chances(_)) or ranking.lead(one, other) is not none
+}
+
 fn main() {
   results = [tie(Player { name: "ann", team: 1 }, Player { name: "bo", team: 2 })]
   Console.print("{tiers_in_first_pool(results)}")
+  Console.print("{has_lead_if_chances(results, results[0].first, results[0].second)}")
 }
 END
 stet prove --thorough
