@@ -61,8 +61,6 @@ pub fn Arrows.lead_to_all(self, from: Int, goals: [Int]) -> Bool {
     invariant search.is_from(@pairs, from)
 
     while not search.seen.has(goal) {
-      invariant search.is_from(@pairs, from)
-
       if search.is_over() {
         proof carries(@pairs, from, goal, item => search.seen.has(item))
         return false
