@@ -61,12 +61,14 @@ unlinked sets of drinks. Build it with `stet build demo/main.stet -o tmp/demo`, 
 ## Reading a ranking
 - A **pool** holds the items that some chain of comparisons links. Pools are never compared.
 - A **tier** holds the items that each lead to all the others by chains of wins and ties. A group
-  that never lost or tied against the rest has a higher tier, at a smaller `level`. Its lead has no
-  finite best value, so none is given. Ranks and strengths only mean something inside one tier.
-  Two tiers may have no chain of wins between them, and then `predict` says `:undecided`.
+  that never lost or tied against the rest has a higher tier, at a smaller `level`, than those it
+  beat. Its lead has no finite best value, so none is given. Ranks and strengths only mean something
+  inside one tier. A smaller level alone doesn't make a tier better: two tiers may have no chain of
+  wins between them, and then `predict` says `:undecided`.
 - A **strength** is in log-odds, measured from the mean of its tier. An item that leads by x wins
   e^x times for each time that it loses. Standard errors are the usual large-sample ones, which are
-  rough when there are few results, and they assume that the results are independent.
+  rough when there are few results, and they assume that the results are independent. An item whose
+  error is 100,000 or more could be anywhere in its tier, and its rank means nothing.
 - **Ties** follow Davidson's model: a win, a loss and a tie have chances in the ratio
   e^(x/2) : e^(-x/2) : ν. If the results put no limit on ν, as with just one win and one tie, each
   tie counts as half a win for both sides and gets no chance of its own.
@@ -77,9 +79,15 @@ unlinked sets of drinks. Build it with `stet build demo/main.stet -o tmp/demo`, 
 Standard errors take time in proportion to the cube of the largest tier's size, and memory in
 proportion to its square. On one core, 5 million results among 300 items take under a second, a tier
 of 5,000 items takes 5 s, and one of 10,000 takes a minute and 1 GB.
+
+Counts in the billions that contradict each other slow the search: 10,000 small pools of those took
+up to 45 s, and 6 s with no count over a million.
+
 For two items in different tiers, `predict` searches from both ends for a chain of wins. That's quick
 if they're near each other, but at worst it visits every tier of their pool.
-[bench/main.stet](bench/main.stet) times several shapes of data.
+
+[bench/main.stet](bench/main.stet) times several shapes of data, and
+[slow/neighbors.stet](slow/neighbors.stet) checks that a large tier is as quick when only neighbors meet.
 
 ## What's proved and what's tested
 The proofs are for items that are Ints, and for calls that return. Nothing proves that `fit` returns
@@ -91,8 +99,8 @@ a ranking, and no proof is about the value of a strength, an error or a chance.
   the input. `tallies` lists just the items that the input names.
 - `fit` refuses an input for its size exactly when it's over 2^29 comparisons. Otherwise it gives
   `:compared_with_itself` exactly when an item is, with the index of the first such comparison.
-- `concerns` is empty exactly when the ranking has one pool, no second tier, and no order advantage
-  or tie term that had to be left out.
+- `concerns` is empty exactly when the ranking has one pool and one tier, and doesn't say that it left
+  out the order advantage or the tie term. That doesn't mean that the standard errors are small.
 
 **Checked on every call of `fit`,** by a check that's proved to be enough. The searches that find the
 pools and tiers aren't proved, and `fit` would panic if they were wrong.
@@ -107,11 +115,13 @@ pools and tiers aren't proved, and `fit` would panic if they were wrong.
   when no chain of comparisons links them. Neither answers for an item that the input doesn't name.
 - `single_table` gives a table exactly when there are items and chains lead from each to all the
   others. It then has every item.
-- Each surprise is the input's comparison at its index, and is between two items of one tier.
-- If a group never met the rest, no member shares a pool with an outsider or is put above or below
-  one. If it never lost or tied against the rest, no member shares a tier with an outsider, is put
-  below one or gets a chance or a lead against one, and a member is above each outsider that it beat.
-  These two are in [promises.stet](promises.stet).
+- Each surprise is the input's comparison at its index, and is between two items of one tier. Which
+  ones are listed is only tested.
+- If a group never met the rest, no member shares a pool with an outsider, and `predict` says
+  `:unlinked` for the two. If it never lost or tied against the rest, no member shares a tier with an
+  outsider or gets a chance or a lead against one. `predict` never puts the outsider above, and a
+  member has a smaller level than each outsider that it beat. It may have a larger level than one that
+  it never met. These two are in [promises.stet](promises.stet).
 
 **Only tested:**
 - A tier's exact level, and the order in which pools, tiers of one level and items are listed. Pools,
