@@ -4,8 +4,22 @@
 - **How should a tie count?** SPEC.md doesn't say. Ties follow Davidson's model, which gives them a
   chance of their own. Some results have no most likely fit in that model, such as one win and one
   tie between two items. Then each tie counts as half a win for both sides, and the ranking says so.
+  The switch is abrupt: 30 wins and 70 ties give a lead of 0.6, and adding one *loss* raises it to
+  3.4. Always counting halves would be steady, but would give no chance of a tie.
 - **What if the results don't determine the order advantage,** as when the first item always won?
-  The strengths are fitted without one, and the ranking says why. Refusing would be the other choice.
+  The strengths are fitted without one, and the ranking says why. So if the first cup won all 40
+  tastings, and A was first in 30, A leads by 1.1 ± 0.4, and only `concerns` and `order_advantage`
+  warn of it. Refusing would be the other choice.
+- **Should unlinked pools share the order advantage and the tie term?** They do, so one pool can
+  change another's ranking. If A always came first and beat B 6 to 4, a strong advantage in another
+  pool puts B above A. Terms for each pool would prevent that, but would less often be determined.
+- **Should an item that the results barely place be a concern?** It isn't. Take a ladder of 12 with
+  odds of 20 to 1 at each step, and a newcomer who lost to the top and beat the bottom. The newcomer
+  is ranked 7th, and every other error goes from under 2 to 206. With errors of 100,000 or more, the
+  search stops short of the peak, and such an item's rank may not be the most likely one. A new
+  concern would need a limit on the error, which SPEC.md doesn't give.
+- **Should a very large tier be refused, or fitted without errors?** Neither is done. A tier of
+  50,000 items needs about 20 GB, and `fit` tries to allocate it.
 - **Are two unbeaten items in one tier?** If A and B each beat C and never met, each gets a tier of
   its own above C's, and neither is put above the other.
 
