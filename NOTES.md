@@ -42,9 +42,10 @@
 - If the results would limit either the order advantage or the tie term but not both at once, the
   order advantage is kept, and ties count as halves.
 - If no order advantage was fitted, `predict` gives the same chances whichever item comes first.
-- A standard error stops growing at about a million, where it only says that nothing is known. One
-  such item inflates the errors of its whole tier, since they're measured from the tier's mean, but
-  not those that `lead` gives for other pairs.
+- A standard error stops growing at about a million, where it only says that nothing is known. That's
+  because each pairing adds 1e-13 to what's known, so errors in the thousands are already a little
+  small. One barely known item inflates the errors of its whole tier, since they're measured from the
+  tier's mean, but not those that `lead` gives for other pairs.
 - Surprises are listed one for each comparison, by the chance of its outcome happening once. Equal
   chances keep the input's order, and a run of chances that are each within one part in a billion of
   the next counts as equal. A chance that's too small for a float is given as 0, and is still listed

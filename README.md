@@ -127,9 +127,9 @@ pools and tiers aren't proved, and `fit` would panic if they were wrong.
 - A tier's exact level, and the order in which pools, tiers of one level and items are listed. Pools,
   tiers and levels agree with a plain search for chains, on generated results and on every pattern of
   wins among four items. The check accepts the tiers of a million items.
-- Strengths, ranks and standard errors agree with a plain model that uses full matrices. Two
-  published fits are matched. In simulated leagues, about 95% of estimates are within two errors of
-  the truth.
+- Strengths, ranks and standard errors agree with a plain model that uses full matrices, and has the
+  same limit on errors (NOTES.md). Two published fits are matched. In simulated leagues, about 95% of
+  estimates are within two errors of the truth.
 - The order advantage and the tie term are fitted exactly when a plain search finds that the results
   limit them. That's tried on up to three tiers of up to five items, in one pool or several.
 - Chances add up to 1. The surprises are the results that were predicted least, and equally likely

@@ -79,6 +79,28 @@ fn Plain.derivatives(self, comparisons: [Comparison<Int>]) -> (List<F64>, List<L
   (gradient, information)
 }
 
+// NOTES.md's limit on standard errors: each pairing gives a trace of information about the odds
+// between any two of its outcomes.
+fn Plain.add_least_information(
+  self,
+  edit information: [List<F64>],
+  comparisons: [Comparison<Int>],
+) {
+  var pairings = Set<(Int, Int, Bool)>()
+  for c in comparisons {
+    is_kept = c.is_ordered or c.first < c.second
+    pairing = if is_kept { (c.first, c.second, c.is_ordered) } else { (c.second, c.first, false) }
+    if c.count == 0 or pairings.has(pairing) { continue }
+    pairings.add(pairing)
+    for (one, other) in [(0, 1), (0, 2), (1, 2)] {
+      (a, b) = (@features(c, Outcome.all[one]), @features(c, Outcome.all[other]))
+      for i in 0..a.size {
+        for j in 0..a.size { information[i][j] += 1e-13 * (a[i] - b[i]) * (a[j] - b[j]) }
+      }
+    }
+  }
+}
+
 // Gauss-Jordan elimination. The rows and columns that aren't `free` come back as zeros.
 fn inverse(matrix: [List<F64>], free: [Int]) -> List<List<F64>> {
   size = matrix.size
@@ -104,7 +126,9 @@ fn expect_matches(comparisons: [Comparison<Int>], item_count: Int) {
   inside = comparisons.filter(
     c => has_chain(comparisons, c.first, c.second) and has_chain(comparisons, c.second, c.first)
   )
-  (gradient, information) = plain.derivatives(inside)
+  (gradient, curvature) = plain.derivatives(inside)
+  var information = curvature
+  plain.add_least_information(edit information, inside)
   expect gradient.all(slope => slope.abs() < 1e-8)
 
   tiers = ranking.pools.flat_map(pool => pool.tiers.map(tier => tier.standings))
@@ -161,6 +185,10 @@ test "a fit is the peak of the likelihood, with the errors that its curvature gi
 
 test "so is a fit in which equals nearly always tie" {
   expect_matches(numbered_results("0=2! 2=4*13 0=3*56 0<1! 0<4! 2=1!*77 4<1*7 1<3!*2"), 5)
+}
+
+test "so is a fit whose errors are in the thousands, where their limit begins to show" {
+  expect_matches(numbered_results("0<1 0>1*49 2=0!*12 1=2!*12 0=1!*176 3=0"), 4)
 }
 
 // Item i has a strength of i / item_count. The order advantage is 0.4, and equals tie 1 time in 5.
