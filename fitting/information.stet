@@ -4,7 +4,6 @@
 // The strengths' part of it is a Laplacian for each tier. Each shared term adds a row and a column,
 // and so adds one product of a direction with itself to the inverse.
 
-import arrays
 import math
 import ./laplacian { Factor, Inverse, Laplacian }
 import ./links { Links }
@@ -28,9 +27,11 @@ fn Weight.changes(self, direction: Parameters) -> (F64, F64, F64) {
 // What this sample adds to the square of a direction's length, leaving out `slack` of each change.
 fn Weight.square(self, direction: Parameters, slack: F64 = 0.0) -> F64 {
   (a, b, c) = @changes(direction)
-  [x, y, z] = arrays.map([a, b, c], change => max(change.abs() - slack, 0.0))
+  (x, y, z) = (beyond(a, slack), beyond(b, slack), beyond(c, slack))
   @first_second * x * x + @first_tie * y * y + @second_tie * z * z
 }
+
+fn beyond(change: F64, slack: F64) -> F64 { max(change.abs() - slack, 0.0) }
 
 pub type Information { item_count: Size, weights: List<Weight> }
 

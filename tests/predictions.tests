@@ -1,4 +1,3 @@
-import arrays
 import bradleyterry { Chances, Comparison, Prediction, fit, in_order, tallies, tie, win }
 import random
 import ./helpers { Drawn, comparisons_of, has_chain, results }
@@ -103,7 +102,8 @@ test "any pair is quickly predicted, whichever side of it a crowd is on" {
   ranking = fit(comparisons)
   var rng = random.new(1)
   for _ in 0..100_000 {
-    [a, b] = arrays.map([0, 1], _ => if rng.chance(0.2) { hub } else { rng.below(4 * crowd) })
+    a = if rng.chance(0.2) { hub } else { rng.below(4 * crowd) }
+    b = if rng.chance(0.2) { hub } else { rng.below(4 * crowd) }
     if a == b { continue }
     expect ranking.predict(a, b)
       == if is_above_in_crowds(a, b) {
