@@ -1,18 +1,6 @@
 # Notes
 
 ## Open questions
-- **How should a tie count?** SPEC.md doesn't say. Ties follow Davidson's model, which gives them a
-  chance of their own. Some results have no most likely fit in that model, such as one win and one
-  tie between two items. Then each tie counts as half a win for both sides, and the ranking says so.
-  The switch is abrupt: 30 wins and 70 ties give a lead of 0.6, and adding one *loss* raises it to
-  3.4. Always counting halves would be steady, but would give no chance of a tie.
-- **What if the results don't determine the order advantage,** as when the first item always won?
-  The strengths are fitted without one, and the ranking says why. So if the first cup won all 40
-  tastings, and A was first in 30, A leads by 1.1 ± 0.4, and only `concerns` and `order_advantage`
-  warn of it. Refusing would be the other choice.
-- **Should unlinked pools share the order advantage and the tie term?** They do, so one pool can
-  change another's ranking. If A always came first and beat B 6 to 4, a strong advantage in another
-  pool puts B above A. Terms for each pool would prevent that, but would less often be determined.
 - **Should an item that the results barely place be a concern?** It isn't. Take a ladder of 12 with
   odds of 20 to 1 at each step, and a newcomer who lost to the top and beat the bottom. The newcomer
   is ranked 7th, and every other error goes from under 2 to 206. With errors of 100,000 or more, the
@@ -20,8 +8,6 @@
   concern would need a limit on the error, which SPEC.md doesn't give.
 - **Should a very large tier be refused, or fitted without errors?** Neither is done. A tier of
   50,000 items needs about 20 GB, and `fit` tries to allocate it.
-- **Are two unbeaten items in one tier?** If A and B each beat C and never met, each gets a tier of
-  its own above C's, and neither is put above the other.
 
 ## Rules that must always hold
 1. Items with no chain of comparisons between them are never ranked against each other.
@@ -37,8 +23,15 @@
 - Pools are listed as they first appear in the input. So are tiers of one level, and items of one rank.
 - Strengths within 1e-9 of each other share a rank, as does a run of such strengths. The ranks after
   them are skipped, as in 1, 1, 3.
+- Unbeaten items that never met have separate tiers. If A and B each beat C, each gets a tier of its
+  own above C's, and neither is put above the other.
 - A win over a lower tier counts in the tallies, and not in any strength or the order advantage.
-- All the pools share one order advantage and one tie term. Fit pools separately if they shouldn't.
+- By default, ties follow Davidson's model. If the results have no most likely fit in it, each tie
+  counts as half a win for both sides, and the ranking says so.
+- An order advantage that the results don't determine is left out, and reported. So a lead that only
+  comes from going first can look real, and just `concerns` and `order_advantage` warn of it.
+- All the pools share one order advantage and one tie term, so one pool can change another's ranking.
+  Fit pools separately if they shouldn't.
 - If the results would limit either the order advantage or the tie term but not both at once, the
   order advantage is kept, and ties count as halves.
 - If no order advantage was fitted, `predict` gives the same chances whichever item comes first.
