@@ -1,4 +1,4 @@
-import bradleyterry { Comparison, Estimate, Outcome, Ranking }
+import bradleyterry { Comparison, Estimate, Outcome, Ranking, win }
 
 // With so few items, generated comparisons often share them.
 pub type Id = Int where 0 <= it < 6
@@ -40,6 +40,11 @@ pub fn numbered_results(text: Str) -> List<Comparison<Int>> {
       count: u32(number((count else "1").replace("most", "4294967295"))),
     }
   })
+}
+
+// Each item from `start` on beats the next once, and the last beats the first.
+pub fn ring(size: Size, start: Int = 0) -> List<Comparison<Int>> {
+  List.filled_by(size, at => win(start + at, start + (at + 1) % size))
 }
 
 const signs = ascii_set("<=>")
