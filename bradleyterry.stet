@@ -15,6 +15,10 @@ import ./fitting/support { Cycles, OrderSupport, TieSupport }
 // The graph library takes 2^30 nodes or edges, and a comparison can add two of each.
 pub const max_comparisons = 1 << 29
 
+// A tier of this size takes about a minute and 1 GB. Time grows with the cube of the size, and
+// memory with its square.
+pub const default_max_tier_size = 10_000
+
 // Ordinary results take about 10 steps to fit. This only keeps rounding from causing an endless
 // loop.
 const max_steps = 1000
@@ -24,6 +28,8 @@ pub type Problem =
   // slip in the data.
   | compared_with_itself(Int)
   | too_many_comparisons
+  // The largest tier has `size` items, and `fit` was given a `max_tier_size` of `limit`.
+  | tier_too_large(size: Int, limit: Int)
   // Rounding kept the search for the strengths from settling.
   | did_not_converge
 
@@ -33,14 +39,18 @@ Problem is Shown {
       :compared_with_itself(index) =>
         "the comparison at index {index} has the same item on both sides"
       :too_many_comparisons => "there are more than {max_comparisons} comparisons"
+      :tier_too_large(size, limit) =>
+        "the largest tier has {size.with_noun("item", "items")}, and the limit is {limit}"
       :did_not_converge => "rounding kept the search for the strengths from settling"
     }
   }
 }
 
 // Ranks the items that the comparisons name, as far as the comparisons allow.
-pub fn fit<Item: Key + Copy + Owned>(comparisons: [Comparison<Item>]) -> Ranking<Item>
-    fails Problem {
+pub fn fit<Item: Key + Copy + Owned>(
+  comparisons: [Comparison<Item>],
+  max_tier_size: Size = default_max_tier_size,
+) -> Ranking<Item> fails Problem {
   claim if comparisons.any(c => c.first == c.second) { fails }
   claim (fails :too_many_comparisons) == (comparisons.size > max_comparisons)
   claim (fails :compared_with_itself(_))
@@ -51,8 +61,24 @@ pub fn fit<Item: Key + Copy + Owned>(comparisons: [Comparison<Item>]) -> Ranking
       and comparisons[..at].all(c => c.first != c.second)
   }
 
+  claim (fails :tier_too_large(_, _))
+    == (comparisons.size <= max_comparisons
+      and comparisons.all(c => c.first != c.second)
+      and has_tier_over(comparisons, max_tier_size))
+  claim if fails :tier_too_large(size, limit) {
+    limit == max_tier_size
+      and has_tier_over(comparisons, size - 1)
+      and not has_tier_over(comparisons, size)
+  }
+
   // The claims on Ranking and its methods are about this input.
   claim if succeeds { result.input == comparisons }
+  claim if succeeds {
+    every pool in result.pools {
+      every tier in pool.tiers { tier.standings.size <= max_tier_size }
+    }
+  }
+
   claim if succeeds {
     every pool in result.pools {
       every tier in pool.tiers {

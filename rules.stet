@@ -45,6 +45,29 @@ spec fn are_on_one_scale<Item: Key + Copy + Owned>(
   wins_lead(comparisons, one, other) and wins_lead(comparisons, other, one)
 }
 
+spec data Group<Item: Key + Copy + Owned> { items: List<Item> }
+
+// Whether these are different items of the input, with chains that lead from each to the others.
+spec fn Group.is_in_one_tier<Item: Key + Copy + Owned>(
+  self,
+  comparisons: [Comparison<Item>],
+) -> Bool {
+  @items.all_distinct(item => item) and every one in @items {
+    is_named(one, comparisons) and every other in @items { wins_lead(comparisons, one, other) }
+  }
+}
+
+// Whether some tier has more than `limit` items.
+spec fn has_tier_over<Item: Key + Copy + Owned>(
+  comparisons: [Comparison<Item>],
+  limit: Int,
+) -> Bool {
+  opaque
+  any group: Group<Item> {
+    group.items.size > limit and group.is_in_one_tier(comparisons)
+  }
+}
+
 // Whether a chain of comparisons links two items, whoever won them.
 spec fn are_linked<Item: Key + Copy + Owned>(
   comparisons: [Comparison<Item>],
