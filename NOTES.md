@@ -6,8 +6,6 @@
   is ranked 7th, and every other error goes from under 2 to 206. With errors of 100,000 or more, the
   search stops short of the peak, and such an item's rank may not be the most likely one. A new
   concern would need a limit on the error, which SPEC.md doesn't give.
-- **Should a very large tier be refused, or fitted without errors?** Neither is done. A tier of
-  50,000 items needs about 20 GB, and `fit` tries to allocate it.
 
 ## Rules that must always hold
 1. Items with no chain of comparisons between them are never ranked against each other.
@@ -17,9 +15,12 @@
 4. No other strengths would make my results more likely, and their standard errors are honest.
 5. An order advantage or a chance of a tie is only given if my results determine it.
 6. The chances for a pair add up to 1, and the surprises are the results with the least chance.
+7. `fit` refuses my input for a tier's size exactly when a tier is over my limit, and no earlier
+   refusal applies. Those are for too many comparisons, and then for an item compared with itself.
 
 ## Other rules
 - A comparison with a count of 0 names its items, and doesn't link them.
+- An item that's alone is a tier of one, so a `max_tier_size` of 0 refuses any input that has an item.
 - Pools are listed as they first appear in the input. So are tiers of one level, and items of one rank.
 - Strengths within 1e-9 of each other share a rank, as does a run of such strengths. The ranks after
   them are skipped, as in 1, 1, 3.

@@ -47,7 +47,8 @@ unlinked sets of drinks. Build it with `stet build demo/main.stet -o tmp/demo`, 
 |-|-|
 | `win(winner, loser)`, `tie(a, b)` | A result in which neither item came first. |
 | `in_order(first, second, outcome)` | A result in which `first` was tasted first, played at home or opened. The outcome is `:first_won`, `:second_won` or `:tie`. All three calls take a `count`. |
-| `fit(comparisons)` | A ranking. It fails if an item is compared with itself, if there are over 2^29 comparisons, or if rounding keeps the search from settling. |
+| `fit(comparisons)` | A ranking. It fails if there are over 2^29 comparisons, if an item is compared with itself, if a tier has over 10,000 items, or if rounding keeps the search from settling. |
+| `fit(comparisons, max_tier_size: n)` | The same, with a higher or lower limit on a tier. See [Size](#size) for the cost. |
 | `tallies(comparisons)` | Each item's wins, losses and ties, with no fit. |
 | `ranking.pools` | Pools of tiers of standings. A standing has an item, its rank, its strength and its tally. |
 | `ranking.single_table()` | The standings, if all the items are in one tier. |
@@ -76,9 +77,18 @@ unlinked sets of drinks. Build it with `stet build demo/main.stet -o tmp/demo`, 
   tell it from strength or put no limit on it, as when the first item always won.
 
 ## Size
-Standard errors take time in proportion to the cube of the largest tier's size, and memory in
-proportion to its square. On one core, 5 million results among 300 items take under a second, a tier
-of 5,000 items takes 5 s, and one of 10,000 takes a minute and 1 GB.
+Standard errors take time in proportion to the cube of a tier's size, and memory in proportion to its
+square. On one core, 5 million results among 300 items take under a second, a tier of 5,000 items
+takes 5 s, and one of 10,000 takes a minute and 1 GB.
+
+So `fit` refuses an input whose largest tier has more than `max_tier_size` items, which is 10,000
+unless you pass another. The problem is `:tier_too_large(size, limit)`. It comes quickly, in memory
+that's in proportion to the input.
+- **A higher limit** lets in tiers that cost far more. Twice the items take 8 times as long and 4 times
+  the memory, so expect about 8 minutes and 4 GB for 20,000, and two hours and 20 GB for 50,000.
+  Running out of memory stops your whole program, with no failure to catch.
+- **Memory adds up over tiers,** and so does time. The limit is on one tier, and not on a pool or the
+  whole input, so ten tiers of 10,000 items aren't refused, and need 8 to 10 GB.
 
 Counts in the billions that contradict each other slow the search: 10,000 small pools of those took
 up to 45 s, and 6 s with no count over a million.
@@ -97,7 +107,7 @@ a ranking, and no proof is about the value of a strength, an error or a chance.
 **Proved:**
 - Every tally, from `tallies` or in a ranking's pools, is exactly the item's wins, losses and ties in
   the input. `tallies` lists just the items that the input names.
-- `fit` refuses an input for its size exactly when it's over 2^29 comparisons. Otherwise it gives
+- `fit` gives `:too_many_comparisons` exactly when there are over 2^29 comparisons. Otherwise it gives
   `:compared_with_itself` exactly when an item is, with the index of the first such comparison.
 - `concerns` is empty exactly when the ranking has one pool and one tier, and doesn't say that it left
   out the order advantage or the tie term. That doesn't mean that the standard errors are small.
@@ -109,7 +119,10 @@ pools and tiers aren't proved, and `fit` would panic if they were wrong.
   when chains of wins and ties lead both ways. If a chain leads only one way, its start is in an
   earlier tier with a smaller level. An item has a strength exactly when it isn't alone in its tier.
 
-**Proved of any ranking that passed that check:**
+**Proved of any call that passed that check, and of its ranking:**
+- `fit` gives `:tier_too_large` exactly when neither refusal above applies, and more than
+  `max_tier_size` items each lead to all the others by chains of wins and ties. The problem has the
+  size of the largest such group, and the limit. No ranking has a tier over the limit.
 - `predict` gives chances, and `lead` gives a number, exactly when chains lead both ways. `predict`
   puts one item above the other exactly when a chain leads only from it, and says `:unlinked` exactly
   when no chain of comparisons links them. Neither answers for an item that the input doesn't name.
@@ -127,6 +140,7 @@ pools and tiers aren't proved, and `fit` would panic if they were wrong.
 - A tier's exact level, and the order in which pools, tiers of one level and items are listed. Pools,
   tiers and levels agree with a plain search for chains, on generated results and on every pattern of
   wins among four items. The check accepts the tiers of a million items.
+- A tier of 50,000 items is refused quickly.
 - Strengths, ranks and standard errors agree with a plain model that uses full matrices, and has the
   same limit on errors (NOTES.md). Two published fits are matched. In simulated leagues, about 95% of
   estimates are within two errors of the truth.

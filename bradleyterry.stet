@@ -40,7 +40,7 @@ Problem is Shown {
         "the comparison at index {index} has the same item on both sides"
       :too_many_comparisons => "there are more than {max_comparisons} comparisons"
       :tier_too_large(size, limit) =>
-        "the largest tier has {size.with_noun("item", "items")}, and the limit is {limit}"
+        "the largest tier has a size of {size}, and the limit is {limit}"
       :did_not_converge => "rounding kept the search for the strengths from settling"
     }
   }
@@ -89,17 +89,28 @@ pub fn fit<Item: Key + Copy + Owned>(
 
   if comparisons.size > max_comparisons { fail :too_many_comparisons }
   if comparisons.find_where(c => c.first == c.second) is some(at) { fail :compared_with_itself(at) }
-  fit_within(comparisons, max_steps)
+  fit_within(comparisons, max_steps, max_tier_size)
 }
 
 fn fit_within<Item: Key + Copy + Owned>(
   comparisons: [Comparison<Item>],
   step_limit: Size,
+  max_tier_size: Size = default_max_tier_size,
 ) -> Ranking<Item> fails Problem {
   items = tallies(comparisons)
   numbered = numbered_by(items, comparisons)
   matchups = merged(numbered)
   links = Links.new(items.size, matchups)
+  largest_tier = links.largest_tier_size()
+  proof {
+    numbers_keep_chains(items, comparisons, numbered, links.arrows)
+    tier_sizes_follow_chains(items, links, comparisons, max_tier_size)
+    tier_sizes_follow_chains(items, links, comparisons, largest_tier - 1)
+    tier_sizes_follow_chains(items, links, comparisons, largest_tier)
+  }
+
+  // Only the work up to here takes time and memory in proportion to the input.
+  if largest_tier > max_tier_size { fail :tier_too_large(largest_tier, max_tier_size) }
 
   // A result between tiers becomes certain as they move apart, so it says nothing about strengths.
   inside_tiers = matchups.filter(m => links.tier_of[m.first] == links.tier_of[m.second])
@@ -115,7 +126,6 @@ fn fit_within<Item: Key + Copy + Owned>(
   pools = arrange(items, links, solution)
   proof {
     each_item_is_listed(pools, items, links, comparisons)
-    numbers_keep_chains(items, comparisons, numbered, links.arrows)
     places_follow_chains(pools, items, links, comparisons)
   }
 

@@ -207,3 +207,33 @@ proof fn places_follow_chains<Item: Key + Copy + Owned>(
 
   places_follow_numbers(pools, items, links)
 }
+
+// A tier's items are a group that's in one tier, and any such group is part of a tier.
+proof fn tier_sizes_follow_chains<Item: Key + Copy + Owned>(
+  items: Map<Item, Tally>,
+  links: Links,
+  comparisons: [Comparison<Item>],
+  limit: Int,
+) {
+  require items.size == links.tier_of.size, has_same_chains(links.arrows, items, comparisons)
+  require every item: Item { items.has(item) == is_named(item, comparisons) }
+  claim if limit >= 0 {
+    has_tier_over(comparisons, limit) == links.tiers.any(numbers => numbers.size > limit)
+  }
+
+  unfold has_tier_over(comparisons, limit)
+  if links.tiers.find_where(numbers => numbers.size > limit) is some(tier) {
+    keys = items.keys()
+    prove every number in links.tiers[tier] { 0 <= number < keys.size }
+    whole = Group<Item> { items: links.tiers[tier].map(number => keys[number]) }
+    prove whole.is_in_one_tier(comparisons)
+    return
+  }
+
+  prove every group: Group<Item> {
+    if group.items.size > 0 and group.is_in_one_tier(comparisons) { group.items.size <= limit }
+  } by {
+    tier = links.tier_of[items.position(group.items[0]) else 0]
+    pigeonhole(group.items, item => items.position(item) else 0, links.tiers[tier])
+  }
+}

@@ -70,6 +70,13 @@ pub fn Links.new(item_count: Size, matchups: [Matchup]) -> Links {
   checked(item_count, arrows, proposal) else panic("the pools or tiers don't follow the results")
 }
 
+pub fn Links.largest_tier_size(self) -> Int {
+  claim @tiers.all(items => items.size <= result)
+  claim if @tiers.is_empty() { result == 0 } else { @tiers.any(items => items.size == result) }
+
+  @tiers.map(items => items.size).max() else 0
+}
+
 // Where item `a` stands against item `b`. A level alone doesn't put one above the other.
 pub fn Links.relation(self, a: Size, b: Size) -> Relation {
   spec leads = leads_to(@arrows, a, b)

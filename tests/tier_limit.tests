@@ -9,7 +9,7 @@ test "a huge tier is refused, and doesn't use up the memory" {
 }
 
 test "the problem says how large the tier is, and what the limit was" {
-  expect "{Problem.tier_too_large(4, 3)}" == "the largest tier has 4 items, and the limit is 3"
+  expect "{Problem.tier_too_large(4, 3)}" == "the largest tier has a size of 4, and the limit is 3"
 }
 
 test "a tier may have as many items as the limit, and no more" {
@@ -27,6 +27,11 @@ test "an item that's compared with itself is refused first" {
 test "the limit is on a tier, and not on its pool" {
   ranking = fit(ring(3) + ring(3, start: 3) + [win(0, 3)], max_tier_size: 3)
   expect ranking.pools.map(pool => pool.tiers.size) == [2]
+}
+
+test "a long chain that doesn't close is fitted, since each tier has one item" {
+  ranking = fit(List.filled_by(200_000, item => win(item, item + 1)))
+  expect ranking.pools.map(pool => pool.tiers.size) == [200_001]
 }
 
 test "any results are refused just if a plain search finds a tier over the limit" (
