@@ -50,6 +50,7 @@ Problem is Shown {
 pub fn fit<Item: Key + Copy + Owned>(
   comparisons: [Comparison<Item>],
   max_tier_size: Size = default_max_tier_size,
+  ties_as_halves: Bool = false,
 ) -> Ranking<Item> fails Problem {
   claim if comparisons.any(c => c.first == c.second) { fails }
   claim (fails :too_many_comparisons) == (comparisons.size > max_comparisons)
