@@ -1,6 +1,12 @@
 # Notes
 
 ## Open questions
+- **Should the search go on where the likelihood is flat to 13 decimal places?** It doesn't, and I
+  count what that leaves as rounding in rule 8. But it can be large. Take a ladder of 6 with odds of a
+  million to 1 at each step, and a newcomer who lost to the top and beat the bottom. A second loss to
+  the top *raises* its lead over the top from -34.5 to -30.6, with errors over a million. That was only
+  seen of leads with errors over 10,000. This input has no tie, so a mend would have to change today's
+  answers, which were asked to stay. It would also take a search that works at many scales.
 - **Should an item that the results barely place be a concern?** It isn't. Take a ladder of 12 with
   odds of 20 to 1 at each step, and a newcomer who lost to the top and beat the bottom. The newcomer
   is ranked 7th, and every other error goes from under 2 to 206. With errors of 100,000 or more, the
@@ -17,6 +23,8 @@
 6. The chances for a pair add up to 1, and the surprises are the results with the least chance.
 7. `fit` refuses my input for a tier's size exactly when a tier is over my limit, and no earlier
    refusal applies. Those are for too many comparisons, and then for an item compared with itself.
+8. If I ask for halves and no result has an order, one more loss to an item of the same tier never
+   raises the loser's lead over that item, apart from rounding.
 
 ## Other rules
 - A comparison with a count of 0 names its items, and doesn't link them.
@@ -29,6 +37,8 @@
 - A win over a lower tier counts in the tallies, and not in any strength or the order advantage.
 - By default, ties follow Davidson's model. If the results have no most likely fit in it, each tie
   counts as half a win for both sides, and the ranking says so.
+- Asking for halves changes nothing if there's no tie with a count over 0. Otherwise `ties` is
+  `:halves_as_asked`, and it isn't a concern, even if the results would have forced halves.
 - An order advantage that the results don't determine is left out, and reported. So a lead that only
   comes from going first can look real, and just `concerns` and `order_advantage` warn of it.
 - All the pools share one order advantage and one tie term, so one pool can change another's ranking.

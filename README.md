@@ -49,12 +49,13 @@ unlinked sets of drinks. Build it with `stet build demo/main.stet -o tmp/demo`, 
 | `in_order(first, second, outcome)` | A result in which `first` was tasted first, played at home or opened. The outcome is `:first_won`, `:second_won` or `:tie`. All three calls take a `count`. |
 | `fit(comparisons)` | A ranking. It fails if there are over 2^29 comparisons, if an item is compared with itself, if a tier has over 10,000 items, or if rounding keeps the search from settling. |
 | `fit(comparisons, max_tier_size: n)` | The same, with a higher or lower limit on a tier. See [Size](#size) for the cost. |
+| `fit(comparisons, ties_as_halves: true)` | The same, with every tie counted as half a win for both sides. Use this to compare one fit with another. |
 | `tallies(comparisons)` | Each item's wins, losses and ties, with no fit. |
 | `ranking.pools` | Pools of tiers of standings. A standing has an item, its rank, its strength and its tally. |
 | `ranking.single_table()` | The standings, if all the items are in one tier. |
 | `ranking.concerns()` | What keeps the results from supporting one ranking in the full model. |
 | `ranking.order_advantage` | What coming first adds to a strength, or why that wasn't fitted. |
-| `ranking.ties` | The chance of a tie between equals, or why that wasn't fitted. |
+| `ranking.ties` | The chance of a tie between equals, or why that wasn't fitted: `:no_ties`, `:counted_as_halves` if the results forced that, or `:halves_as_asked`. |
 | `ranking.predict(a, b)` | The chances of a win, a loss and a tie, or why there are none. With `is_ordered: true`, `a` comes first. |
 | `ranking.lead(a, b)` | How much stronger `a` is, with a standard error. Use this to ask if two items really differ. |
 | `ranking.most_surprising(limit)` | The results with the least chance, each with its index in the input. |
@@ -73,6 +74,10 @@ unlinked sets of drinks. Build it with `stet build demo/main.stet -o tmp/demo`, 
 - **Ties** follow Davidson's model: a win, a loss and a tie have chances in the ratio
   e^(x/2) : e^(-x/2) : ν. If the results put no limit on ν, as with just one win and one tie, each
   tie counts as half a win for both sides and gets no chance of its own.
+- **Leads under those two ways of counting aren't on one scale,** and one result can switch between
+  them. 30 wins and 70 ties give a lead of 0.62, and one loss raises it to 3.40. So if you compare one
+  fit with another, as when you refit while results come in, pass `ties_as_halves: true`. That loss
+  then lowers the lead to 0.59.
 - The **order advantage** adds to x for the item that came first. It's left out if the results can't
   tell it from strength or put no limit on it, as when the first item always won.
 
@@ -109,8 +114,10 @@ a ranking, and no proof is about the value of a strength, an error or a chance.
   the input. `tallies` lists just the items that the input names.
 - `fit` gives `:too_many_comparisons` exactly when there are over 2^29 comparisons. Otherwise it gives
   `:compared_with_itself` exactly when an item is, with the index of the first such comparison.
+- If you ask for halves, `ties` is `:halves_as_asked` or `:no_ties`. If you don't, it's never
+  `:halves_as_asked`.
 - `concerns` is empty exactly when the ranking has one pool and one tier, and doesn't say that it left
-  out the order advantage or the tie term. That doesn't mean that the standard errors are small.
+  out the order advantage or was forced to count ties as halves. That doesn't mean that the standard errors are small.
 
 **Checked on every call of `fit`,** by a check that's proved to be enough. The searches that find the
 pools and tiers aren't proved, and `fit` would panic if they were wrong.
@@ -146,6 +153,10 @@ pools and tiers aren't proved, and `fit` would panic if they were wrong.
   estimates are within two errors of the truth.
 - The order advantage and the tie term are fitted exactly when a plain search finds that the results
   limit them. That's tried on up to three tiers of up to five items, in one pool or several.
+- With halves asked for and no ordered result, one more loss to an item of the same tier doesn't raise
+  the loser's lead over it by more than 1e-9. That's for leads with an error of up to 10,000. One
+  that's known less well than that can move either way, by far more (NOTES.md).
+- Asking for halves changes no number if there's no tie, or if the results force halves anyway.
 - Chances add up to 1. The surprises are the results that were predicted least, and equally likely
   ones keep the input's order.
 - Which concerns are listed.

@@ -47,6 +47,10 @@ Problem is Shown {
 }
 
 // Ranks the items that the comparisons name, as far as the comparisons allow.
+//
+// With `ties_as_halves`, each tie counts as half a win for both sides, whatever the results. Ask
+// for that if you compare one fit with another, since otherwise one result can change the scale of
+// leads.
 pub fn fit<Item: Key + Copy + Owned>(
   comparisons: [Comparison<Item>],
   max_tier_size: Size = default_max_tier_size,
@@ -72,6 +76,15 @@ pub fn fit<Item: Key + Copy + Owned>(
       and not has_tier_over(comparisons, size)
   }
 
+  // No results can override the choice of halves, or be reported as that choice.
+  claim if succeeds {
+    match result.ties {
+      :estimated(_) | :counted_as_halves => not ties_as_halves
+      :halves_as_asked => ties_as_halves
+      :no_ties => true
+    }
+  }
+
   // The claims on Ranking and its methods are about this input.
   claim if succeeds { result.input == comparisons }
   claim if succeeds {
@@ -90,13 +103,14 @@ pub fn fit<Item: Key + Copy + Owned>(
 
   if comparisons.size > max_comparisons { fail :too_many_comparisons }
   if comparisons.find_where(c => c.first == c.second) is some(at) { fail :compared_with_itself(at) }
-  fit_within(comparisons, max_steps, max_tier_size)
+  fit_within(comparisons, max_steps, max_tier_size, ties_as_halves)
 }
 
 fn fit_within<Item: Key + Copy + Owned>(
   comparisons: [Comparison<Item>],
   step_limit: Size,
   max_tier_size: Size = default_max_tier_size,
+  ties_as_halves: Bool = false,
 ) -> Ranking<Item> fails Problem {
   items = tallies(comparisons)
   numbered = numbered_by(items, comparisons)
@@ -117,7 +131,7 @@ fn fit_within<Item: Key + Copy + Owned>(
   inside_tiers = matchups.filter(m => links.tier_of[m.first] == links.tier_of[m.second])
   cycles = Cycles.new(items.size, inside_tiers)
   order_support = cycles.order_support()
-  tie_support = cycles.tie_support(fits_order: order_support is :determined)
+  tie_support = cycles.tie_support(fits_order: order_support is :determined, ties_as_halves)
   var terms = List<Term>()
   if order_support is :determined { terms.push(:order) }
   if tie_support is :determined { terms.push(:tie) }
@@ -128,6 +142,7 @@ fn fit_within<Item: Key + Copy + Owned>(
   proof {
     each_item_is_listed(pools, items, links, comparisons)
     places_follow_chains(pools, items, links, comparisons)
+    tallies_stay_exact(pools, items, links, comparisons)
   }
 
   Ranking {

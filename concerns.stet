@@ -33,7 +33,7 @@ pub fn Ranking.concerns(self) -> List<Concern> {
     == (@pools.size == 1
       and @pools[0].tiers.size <= 1
       and @order_advantage is :estimated(_) | :no_ordered_results
-      and @ties is :estimated(_) | :no_ties)
+      and @ties is :estimated(_) | :no_ties | :halves_as_asked)
 
   var concerns = List<Concern>()
   if @pools.is_empty() { concerns.push(:no_items) }

@@ -54,7 +54,7 @@ fn Ranking.chances(self, pairing: Pairing) -> Chances {
   Chances {
     first_wins: chance.first,
     second_wins: chance.second,
-    tie: if @ties is :counted_as_halves { none } else { chance.tie },
+    tie: if @ties.are_halves() { none } else { chance.tie },
   }
 }
 

@@ -74,6 +74,10 @@ pub type Ties =
   // one win and one tie. Each tie was counted as half a win for both sides, and has no chance of
   // its own.
   | counted_as_halves
+  // Ties were counted in that way because `fit` was asked to.
+  | halves_as_asked
+
+fn Ties.are_halves(self) -> Bool { self is :counted_as_halves | :halves_as_asked }
 
 fn ties_of(solution: Solution, tie_support: TieSupport) -> Ties {
   match tie_support {
@@ -87,6 +91,7 @@ fn ties_of(solution: Solution, tie_support: TieSupport) -> Ties {
     }
     :no_ties => :no_ties
     :unbounded => :counted_as_halves
+    :unwanted => :halves_as_asked
   }
 }
 

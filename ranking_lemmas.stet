@@ -89,6 +89,21 @@ proof fn each_item_is_listed<Item: Key + Copy + Owned>(
   }
 }
 
+proof fn tallies_stay_exact<Item: Key + Copy + Owned>(
+  pools: [Pool<Item>],
+  items: Map<Item, Tally>,
+  links: Links,
+  comparisons: [Comparison<Item>],
+) {
+  require is_arranged(pools, items, links)
+  require every item, tally in items { is_exact(tally, item, comparisons) }
+  claim every pool in pools {
+    every tier in pool.tiers {
+      every standing in tier.standings { is_exact(standing.tally, standing.item, comparisons) }
+    }
+  }
+}
+
 // These are the comparisons with each item's position in its place.
 spec fn is_numbering<Item: Key + Copy + Owned>(
   numbered: [Comparison<Int>],

@@ -62,7 +62,7 @@ fn least_likely(take candidates: List<(F64, Int)>, limit: Size) -> List<(F64, In
 fn Ranking.has_chance(self, comparison: Comparison<Int>) -> Bool {
   comparison.count > 0
     and @links.tier_of[comparison.first] == @links.tier_of[comparison.second]
-    and not (comparison.outcome == :tie and @ties is :counted_as_halves)
+    and not (comparison.outcome == :tie and @ties.are_halves())
 }
 
 fn pairing_of(comparison: Comparison<Int>) -> Pairing {

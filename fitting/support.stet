@@ -15,7 +15,12 @@ pub type OrderSupport =
   // A larger advantage always fits better, or a smaller one does.
   | unbounded
 
-pub type TieSupport = determined | no_ties | unbounded
+pub type TieSupport =
+  | determined
+  | no_ties
+  | unbounded
+  // There are ties, and the caller wants them counted as halves.
+  | unwanted
 
 // A step from an item to one that it beat or tied. `order` is 1 if the step is from the item that
 // came first, -1 if it's from the second, and 0 if neither came first.
@@ -65,8 +70,9 @@ pub fn Cycles.order_support(self) -> OrderSupport {
 //
 // Each such cycle says which way the advantage has to move, and how far. So this moves it, as an
 // exact fraction, until no cycle objects, or one does that it can't satisfy along with the last.
-pub fn Cycles.tie_support(self, fits_order: Bool) -> TieSupport {
+pub fn Cycles.tie_support(self, fits_order: Bool, ties_as_halves: Bool) -> TieSupport {
   if not @has_ties { return :no_ties }
+  if ties_as_halves { return :unwanted }
 
   var numerator = 0, denominator = 1, last_move = 0
   while @negative_cycle(arrow => arrow.order * numerator - arrow.least_lead() * denominator)

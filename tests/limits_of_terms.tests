@@ -69,6 +69,7 @@ fn expect_fits_what_is_limited(
     :estimated(_) => expect has_ties and not can_grow
     :no_ties => expect not has_ties
     :counted_as_halves => expect has_ties and can_grow
+    :halves_as_asked => panic("they weren't asked for")
   }
 }
 

@@ -120,9 +120,10 @@ fn inverse(matrix: [List<F64>], free: [Int]) -> List<List<F64>> {
   List.filled_by(size, i => if free.has(i) { copy rows[i][size..] } else { List.filled(size, 0.0) })
 }
 
-fn expect_matches(comparisons: [Comparison<Int>], item_count: Int) {
-  ranking = fit(comparisons)
+fn expect_matches(comparisons: [Comparison<Int>], item_count: Int, ties_as_halves: Bool = false) {
+  ranking = fit(comparisons, ties_as_halves: ties_as_halves)
   plain = Plain.of(ranking, item_count)
+  expect not (ties_as_halves and plain.fits_ties)
   inside = comparisons.filter(
     c => has_chain(comparisons, c.first, c.second) and has_chain(comparisons, c.second, c.first)
   )
@@ -181,6 +182,10 @@ test "a fit is the peak of the likelihood, with the errors that its curvature gi
   drawn: List<Drawn>,
 ) {
   expect_matches(comparisons_of(drawn), 6)
+}
+
+test "so is a fit in which halves were asked for" (drawn: List<Drawn>) {
+  expect_matches(comparisons_of(drawn), 6, ties_as_halves: true)
 }
 
 test "so is a fit in which equals nearly always tie" {

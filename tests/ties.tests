@@ -6,6 +6,7 @@ fn verdict(text: Str) -> Str {
     :estimated(_) => "estimated"
     :no_ties => "no ties"
     :counted_as_halves => "halves"
+    :halves_as_asked => panic("they weren't asked for")
   }
 }
 
