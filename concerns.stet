@@ -35,6 +35,17 @@ pub fn Ranking.concerns(self) -> List<Concern> {
       and @order_advantage is :estimated(_) | :no_ordered_results
       and @ties is :estimated(_) | :no_ties | :halves_as_asked)
 
+  // A table that comes with no warning has no strength that's barely known.
+  claim if result.is_empty() {
+    every pool in @pools {
+      every tier in pool.tiers {
+        every standing in tier.standings {
+          if standing.strength is some(strength) { not (strength.standard_error > 10.0) }
+        }
+      }
+    }
+  }
+
   var concerns = List<Concern>()
   if @pools.is_empty() { concerns.push(:no_items) }
   if @pools.size > 1 { concerns.push(:unlinked_pools(@pools.size)) }
