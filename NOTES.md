@@ -5,13 +5,9 @@
   count what that leaves as rounding in rule 8. But it can be large. Take a ladder of 6 with odds of a
   million to 1 at each step, and a newcomer who lost to the top and beat the bottom. A second loss to
   the top *raises* its lead over the top from -34.5 to -30.6, with errors over a million. That was only
-  seen of leads with errors over 10,000. This input has no tie, so a mend would have to change today's
-  answers, which were asked to stay. It would also take a search that works at many scales.
-- **Should an item that the results barely place be a concern?** It isn't. Take a ladder of 12 with
-  odds of 20 to 1 at each step, and a newcomer who lost to the top and beat the bottom. The newcomer
-  is ranked 7th, and every other error goes from under 2 to 206. With errors of 100,000 or more, the
-  search stops short of the peak, and such an item's rank may not be the most likely one. A new
-  concern would need a limit on the error, which SPEC.md doesn't give.
+  seen of leads with errors over 10,000, whose tiers always have a concern. This input has no tie, so a
+  mend would change the answers of a fit that doesn't ask for halves, and those were to stay as they
+  are. It would also take a search that works at many scales.
 
 ## Rules that must always hold
 1. Items with no chain of comparisons between them are never ranked against each other.
@@ -25,6 +21,7 @@
    refusal applies. Those are for too many comparisons, and then for an item compared with itself.
 8. If I ask for halves and no result has an order, one more loss to an item of the same tier never
    raises the loser's lead over that item, apart from rounding.
+9. If `concerns` is empty, no strength has a standard error over 10.
 
 ## Other rules
 - A comparison with a count of 0 names its items, and doesn't link them.
@@ -50,6 +47,10 @@
   because each pairing adds 1e-13 to what's known, so errors in the thousands are already a little
   small. One barely known item inflates the errors of its whole tier, since they're measured from the
   tier's mean, but not those that `lead` gives for other pairs.
+- With errors of 100,000 or more, the search stops short of the peak, and such an item's rank may not
+  be the most likely one.
+- Each tier that has an error over 10 gets one concern, which leads to the item with the largest, or
+  to any of those that share it. These come after the other concerns, in the order of the tiers.
 - Surprises are listed one for each comparison, by the chance of its outcome happening once. Equal
   chances keep the input's order, and a run of chances that are each within one part in a billion of
   the next counts as equal. A chance that's too small for a float is given as 0, and is still listed

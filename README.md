@@ -53,7 +53,7 @@ unlinked sets of drinks. Build it with `stet build demo/main.stet -o tmp/demo`, 
 | `tallies(comparisons)` | Each item's wins, losses and ties, with no fit. |
 | `ranking.pools` | Pools of tiers of standings. A standing has an item, its rank, its strength and its tally. |
 | `ranking.single_table()` | The standings, if all the items are in one tier. |
-| `ranking.concerns()` | What keeps the results from supporting one ranking in the full model. |
+| `ranking.concerns()` | What keeps the results from supporting one ranking in the full model, and each tier in which a strength is barely known. |
 | `ranking.order_advantage` | What coming first adds to a strength, or why that wasn't fitted. |
 | `ranking.ties` | The chance of a tie between equals, or why that wasn't fitted: `:no_ties`, `:counted_as_halves` if the results forced that, or `:halves_as_asked`. |
 | `ranking.predict(a, b)` | The chances of a win, a loss and a tie, or why there are none. With `is_ordered: true`, `a` comes first. |
@@ -71,6 +71,9 @@ unlinked sets of drinks. Build it with `stet build demo/main.stet -o tmp/demo`, 
   e^x times for each time that it loses. Standard errors are the usual large-sample ones, which are
   rough when there are few results, and they assume that the results are independent. An item whose
   error is 100,000 or more could be anywhere in its tier, and its rank means nothing.
+- A strength is **barely known** if its error is over 10, and one such item can inflate the errors of
+  its whole tier. `concerns` then lists `:barely_known(pool, tier, row)` once for that tier. The item
+  with the largest error is `ranking.pools[pool].tiers[tier].standings[row]`, and it needs more results.
 - **Ties** follow Davidson's model: a win, a loss and a tie have chances in the ratio
   e^(x/2) : e^(-x/2) : ν. If the results put no limit on ν, as with just one win and one tie, each
   tie counts as half a win for both sides and gets no chance of its own.
@@ -106,7 +109,7 @@ if they're near each other, but at worst it visits every tier of their pool.
 
 ## What's proved and what's tested
 The proofs are for items that are Ints, and for calls that return. Nothing proves that `fit` returns
-a ranking, and no proof is about the value of a strength, an error or a chance.
+a ranking, and nothing proves that a strength, an error or a chance has the right value.
 [rules.stet](rules.stet) defines the words that the claims use.
 
 **Proved:**
@@ -116,8 +119,8 @@ a ranking, and no proof is about the value of a strength, an error or a chance.
   `:compared_with_itself` exactly when an item is, with the index of the first such comparison.
 - If you ask for halves, `ties` is `:halves_as_asked` or `:no_ties`. If you don't, it's never
   `:halves_as_asked`.
-- `concerns` is empty exactly when the ranking has one pool and one tier, and doesn't say that it left
-  out the order advantage or was forced to count ties as halves. That doesn't mean that the standard errors are small.
+- `concerns` is empty exactly when the ranking has one pool and one tier, has no strength with an
+  error over 10, and doesn't say that it left out the order advantage or was forced to count halves.
 
 **Checked on every call of `fit`,** by a check that's proved to be enough. The searches that find the
 pools and tiers aren't proved, and `fit` would panic if they were wrong.
@@ -159,7 +162,7 @@ pools and tiers aren't proved, and `fit` would panic if they were wrong.
 - Asking for halves changes no number if there's no tie, or if the results force halves anyway.
 - Chances add up to 1. The surprises are the results that were predicted least, and equally likely
   ones keep the input's order.
-- Which concerns are listed.
+- Which concerns are listed, in what order, and which item each one leads to.
 - The search settles on 155,000 random inputs that mix counts of 1 with counts in the billions, and
   finds the known leads of 100 ladders of up to 500 steps. But `:did_not_converge` isn't ruled out.
   Every fit is also checked as it runs: it's only returned once its last step moved it by less than a

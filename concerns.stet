@@ -2,6 +2,9 @@
 
 part of bradleyterry
 
+// A strength with a standard error over this is barely known.
+const max_error = 10.0
+
 pub type Concern =
   | no_items
   // There's this number of pools, and no comparison links one to another.
@@ -11,6 +14,9 @@ pub type Concern =
   | order_confounded
   | order_unbounded
   | ties_counted_as_halves
+  // `pools[pool].tiers[tier].standings[row]` has its tier's largest standard error, which is
+  // over 10. That item needs more results.
+  | barely_known(pool: Int, tier: Int, row: Int)
 
 Concern is Shown {
   fn text(self) -> Text {
@@ -23,6 +29,8 @@ Concern is Shown {
         "an order advantage can't be told apart from strength, so none was fitted"
       :order_unbounded => "the results put no limit on the order advantage, so none was fitted"
       :ties_counted_as_halves => "the results put no limit on ties, so each counts as half a win"
+      :barely_known(pool, tier, row) =>
+        "the strength at pools[{pool}].tiers[{tier}].standings[{row}] has an error over {max_error}"
     }
   }
 }
@@ -33,7 +41,8 @@ pub fn Ranking.concerns(self) -> List<Concern> {
     == (@pools.size == 1
       and @pools[0].tiers.size <= 1
       and @order_advantage is :estimated(_) | :no_ordered_results
-      and @ties is :estimated(_) | :no_ties | :halves_as_asked)
+      and @ties is :estimated(_) | :no_ties | :halves_as_asked
+      and @pools[0].tiers.all(tier => not tier.standings.any(s => s.has_error_over(10.0))))
 
   // A table that comes with no warning has no strength that's barely known.
   claim if result.is_empty() {
@@ -59,7 +68,52 @@ pub fn Ranking.concerns(self) -> List<Concern> {
   if @order_advantage is :confounded { concerns.push(:order_confounded) }
   if @order_advantage is :unbounded { concerns.push(:order_unbounded) }
   if @ties is :counted_as_halves { concerns.push(:ties_counted_as_halves) }
+  concerns + barely_known_in(@pools)
+}
+
+// One concern for each tier that has a barely known strength.
+fn barely_known_in<Item: Owned>(pools: [Pool<Item>]) -> List<Concern> {
+  claim result.is_empty() == every pool in pools {
+    every tier in pool.tiers { not tier.standings.any(s => s.has_error_over(max_error)) }
+  }
+
+  var concerns = List<Concern>()
+  for pool_at, pool in pools {
+    for tier_at, tier in pool.tiers {
+      if tier.least_known_row() is some(row) { concerns.push(:barely_known(pool_at, tier_at, row)) }
+    }
+  }
+
   concerns
+}
+
+// The row with the largest standard error, if that's over `max_error`.
+fn Tier.least_known_row<Item: Owned>(self) -> Int? {
+  claim (result is not none) == @standings.any(s => s.has_error_over(max_error))
+  claim if result is some(row) {
+    @standings.get(row)?.strength is some(strength)
+      and strength.standard_error > max_error
+      and not @standings.any(s => s.has_error_over(strength.standard_error))
+  }
+
+  var worst: Int? = none, largest = max_error
+  for row, standing in @standings {
+    invariant not @standings[..row].any(s => s.has_error_over(largest))
+    invariant if worst is some(at) {
+      largest > max_error and @standings.get(at)?.strength?.standard_error == largest
+    } else {
+      largest == max_error
+    }
+
+    strength = standing.strength else continue
+    if strength.standard_error > largest { (worst, largest) = (row, strength.standard_error) }
+  }
+
+  worst
+}
+
+spec fn Standing.has_error_over<Item: Owned>(self, limit: F64) -> Bool {
+  @strength is some(strength) and strength.standard_error > limit
 }
 
 // All the items, strongest first, if the comparisons put them on one scale. Otherwise it's none,

@@ -32,9 +32,17 @@ fn has_lead_if_chances(results: [Comparison<Player>], one: Player, other: Player
   ranking.predict(one, other) is not some(:chances(_)) or ranking.lead(one, other) is not none
 }
 
+fn table_size(results: [Comparison<Player>], limit: Size) -> Int {
+  claim if succeeds { result <= limit }
+
+  ranking = fit(results, max_tier_size: limit, ties_as_halves: true)
+  if not ranking.concerns().is_empty() { return 0 }
+  ranking.pools[0].tiers[0].standings.size
+}
+
 fn main() {
   results = [tie(Player { name: "ann", team: 1 }, Player { name: "bo", team: 2 })]
-  Console.print("{tiers_in_first_pool(results)}")
+  Console.print("{tiers_in_first_pool(results)} {table_size(results, 2)}")
   Console.print("{has_lead_if_chances(results, results[0].first, results[0].second)}")
 }
 END
