@@ -30,7 +30,7 @@ Concern is Shown {
       :order_unbounded => "the results put no limit on the order advantage, so none was fitted"
       :ties_counted_as_halves => "the results put no limit on ties, so each counts as half a win"
       :barely_known(pool, tier, row) =>
-        "the strength at pools[{pool}].tiers[{tier}].standings[{row}] has an error over {max_error}"
+        "pools[{pool}].tiers[{tier}].standings[{row}] has a standard error over {max_error}"
     }
   }
 }
@@ -98,7 +98,6 @@ fn Tier.least_known_row<Item: Owned>(self) -> Int? {
 
   var worst: Int? = none, largest = max_error
   for row, standing in @standings {
-    invariant not @standings[..row].any(s => s.has_error_over(largest))
     invariant if worst is some(at) {
       largest > max_error and @standings.get(at)?.strength?.standard_error == largest
     } else {

@@ -39,7 +39,7 @@ test "a newcomer who could be anywhere on a ladder is a concern" {
 
 test "the concern says where to find the item" {
   expect "{Concern.barely_known(2, 1, 6)}"
-    == "the strength at pools[2].tiers[1].standings[6] has an error over 10"
+    == "pools[2].tiers[1].standings[6] has a standard error over 10"
 }
 
 test "an error is a concern once it's over 10, and a tier only gets one" {
