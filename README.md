@@ -163,7 +163,7 @@ pools and tiers aren't proved, and `fit` would panic if they were wrong.
 - Chances add up to 1. The surprises are the results that were predicted least, and equally likely
   ones keep the input's order.
 - Which concerns are listed, in what order, and which item each one leads to.
-- The search settles on 155,000 random inputs that mix counts of 1 with counts in the billions, and
-  finds the known leads of 100 ladders of up to 500 steps. But `:did_not_converge` isn't ruled out.
-  Every fit is also checked as it runs: it's only returned once its last step moved it by less than a
-  millionth of a standard error, apart from rounding.
+- The search settles on 155,000 random inputs that mix counts of 1 with counts in the billions, with
+  and without asking for halves, and finds the known leads of 100 ladders of up to 500 steps. But
+  `:did_not_converge` isn't ruled out. Every fit is also checked as it runs: it's only returned once
+  its last step moved it by less than a millionth of a standard error, apart from rounding.

@@ -87,10 +87,13 @@ fn main() -> u8 {
   var failures = 0
   for (max_items, runs) in [(7, 100_000), (16, 50_000), (50, 5000), (250, 200)] {
     for seed in 0..runs {
-      _ = fit(extreme_results(seed, max_items)) catch problem {
-        Log.line("seed {seed}, with up to {max_items} items: {problem}")
-        failures += 1
-        continue
+      comparisons = extreme_results(seed, max_items)
+      for ties_as_halves in [false, true] {
+        _ = fit(comparisons, ties_as_halves: ties_as_halves) catch problem {
+          Log.line("seed {seed}, up to {max_items} items, halves {ties_as_halves}: {problem}")
+          failures += 1
+          continue
+        }
       }
     }
   }
