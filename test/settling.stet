@@ -89,6 +89,8 @@ fn main() -> u8 {
     for seed in 0..runs {
       comparisons = extreme_results(seed, max_items)
       for ties_as_halves in [false, true] {
+        // With no tie, the second fit would repeat the first.
+        if ties_as_halves and comparisons.all(c => c.outcome != :tie) { continue }
         _ = fit(comparisons, ties_as_halves: ties_as_halves) catch problem {
           Log.line("seed {seed}, up to {max_items} items, halves {ties_as_halves}: {problem}")
           failures += 1
