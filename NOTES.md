@@ -1,13 +1,7 @@
 # Notes
 
 ## Open questions
-- **Should the search go on where the likelihood is flat to 13 decimal places?** It doesn't, and I
-  count what that leaves as rounding in rule 8. But it can be large. Take a ladder of 6 with odds of a
-  million to 1 at each step, and a newcomer who lost to the top and beat the bottom. A second loss to
-  the top *raises* its lead over the top from -34.5 to -30.6, with errors over a million. That was only
-  seen of leads with errors over 10,000, whose tiers always have a concern. This input has no tie, so a
-  mend would change the answers of a fit that doesn't ask for halves, and those were to stay as they
-  are. It would also take a search that works at many scales.
+None.
 
 ## Rules that must always hold
 1. Items with no chain of comparisons between them are never ranked against each other.
@@ -20,8 +14,15 @@
 7. `fit` refuses my input for a tier's size exactly when a tier is over my limit, and no earlier
    refusal applies. Those are for too many comparisons, and then for an item compared with itself.
 8. If I ask for halves and no result has an order, one more loss to an item of the same tier never
-   raises the loser's lead over that item, apart from rounding.
+   raises the loser's lead over that item, apart from rounding. This is for leads with an error of up
+   to 10,000.
 9. If `concerns` is empty, no strength has a standard error over 10.
+10. No suggestion pairs an item with itself, repeats a pair, or names an unavailable or unknown item,
+    and neither of my limits is ever exceeded.
+11. Any outcome of a link makes two pools one. A win or a tie for the lower item of a join puts the two
+    items in one tier.
+12. The list of suggestions is shorter than my limit only if no two free items are left that it hasn't
+    already paired.
 
 ## Other rules
 - A comparison with a count of 0 names its items, and doesn't link them.
@@ -48,10 +49,15 @@
   small. One barely known item inflates the errors of its whole tier, since they're measured from the
   tier's mean, but not those that `lead` gives for other pairs.
 - With errors of 100,000 or more, the search stops short of the peak, and such an item's rank may not
-  be the most likely one.
+  be the most likely one. The search doesn't go on where the likelihood is flat to 13 decimal places,
+  so one more loss can move a lead with an error over 10,000 either way.
 - Each tier that has an error over 10 gets one concern, which leads to the item with the largest, or
   to any of those that share it. These come after the other concerns, in the order of the tiers.
 - Surprises are listed one for each comparison, by the chance of its outcome happening once. Equal
   chances keep the input's order, and a run of chances that are each within one part in a billion of
   the next counts as equal. A chance that's too small for a float is given as 0, and is still listed
   in its right place. Wins over a lower tier, and ties that count as halves, are left out.
+- Links go by an item's real results. Only fills count earlier suggestions as results.
+- Among items that share a rank, a join chooses as if at random, and not as they're listed.
+- The suggestions' open choices are drawn from the results, and never from what the items are called.
+  So two inputs that differ only in their items' names get the same list, under those names.
