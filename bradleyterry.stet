@@ -2,8 +2,10 @@
 
 pub module
 
-part comparisons, ranking, predictions, surprises, concerns, rules, promises, ranking_lemmas
+part comparisons, ranking, predictions, surprises, concerns, suggestions
+part rules, promises, ranking_lemmas
 
+import random
 import ./fitting/chains { both_ways, connects, leads_to }
 import ./fitting/groups
 import ./fitting/links { Links }
@@ -11,6 +13,9 @@ import ./fitting/matchups { Matchup, Merger }
 import ./fitting/model { ByOutcome, Pairing, Parameters, Sample, Term }
 import ./fitting/newton { Solution }
 import ./fitting/support { Cycles, OrderSupport, TieSupport }
+import ./planning/filling
+import ./planning/history { History }
+import ./planning/rounds { Request, Round }
 
 // The graph library takes 2^30 nodes or edges, and a comparison can add two of each.
 pub const max_comparisons = 1 << 29

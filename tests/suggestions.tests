@@ -1,0 +1,53 @@
+import bradleyterry { Comparison, Suggestion, fit, in_order, tie, win }
+
+const billion = 1_000_000_000
+
+// Writes each suggestion as its reason and its items, with the one that goes first on the left.
+fn in_turn(suggestions: [Suggestion<Text>]) -> Text {
+  suggestions.map(s => "{s.reason.name} {s.first}{s.second}").join(", ")
+}
+
+// The same, with each pair in alphabetical order.
+fn either_way(suggestions: [Suggestion<Text>]) -> Text {
+  suggestions.map(s => "{s.reason.name} {[s.first, s.second].sorted().join("")}").join(", ")
+}
+
+fn series(one: Str, other: Str, wins: u32, losses: u32) -> List<Comparison<Text>> {
+  [win<Text>(one, other, wins), win<Text>(other, one, losses)]
+}
+
+test "a fill pairs the item with the fewest results with the one that it has met least" {
+  ranking = fit(
+    series("A", "B", 1, 1)
+      + series("A", "C", 2, 2)
+      + series("A", "D", 3, 3)
+      + series("B", "C", 9, 9)
+      + series("B", "D", 9, 9)
+      + series("C", "D", 2, 2)
+  )
+  expect either_way(ranking.suggestions(10)) == "fill AB, fill CD"
+  expect either_way(ranking.suggestions(10, max_appearances: 2))
+    == "fill AB, fill AC, fill CD, fill BD"
+  expect either_way(ranking.suggestions(billion, max_appearances: billion))
+    == "fill AB, fill AC, fill AD, fill CD, fill BC, fill BD"
+}
+
+test "the item with the smaller balance goes first" {
+  ranking = fit([in_order<Text>("A", "B", :first_won, 3), in_order("A", "B", :second_won, 2)])
+  expect in_turn(ranking.suggestions(10)) == "fill BA"
+}
+
+test "earlier suggestions count in the balance, and results with no order don't" {
+  ranking = fit([
+    in_order<Text>("B", "A", :tie),
+    in_order("B", "C", :tie),
+    tie("A", "C", 2),
+    tie("B", "C", 4),
+  ])
+  expect in_turn(ranking.suggestions(10, max_appearances: 2)) == "fill AB, fill CA, fill CB"
+}
+
+test "an unavailable item's past results still count" {
+  ranking = fit([tie<Text>("A", "X", 3), tie("B", "X", 2), tie("C", "X", 1), tie("A", "Y", 1)])
+  expect either_way(ranking.suggestions(10, unavailable: ["X", "Y"])) == "fill BC"
+}
