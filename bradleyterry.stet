@@ -15,6 +15,7 @@ import ./fitting/newton { Solution }
 import ./fitting/support { Cycles, OrderSupport, TieSupport }
 import ./planning/filling
 import ./planning/history { History }
+import ./planning/linking
 import ./planning/rounds { Request, Round }
 
 // The graph library takes 2^30 nodes or edges, and a comparison can add two of each.

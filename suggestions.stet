@@ -31,6 +31,7 @@ fn Ranking.plan(self, take request: Request) -> Round {
   for comparison in @comparisons { past.add(as_matchup(comparison)) }
 
   var round = Round.new(request, past.balances), rng = random.new(past.seed)
+  linking.link_pools(edit round, @links, past, edit rng)
   filling.fill(edit round, past, edit rng)
   round
 }

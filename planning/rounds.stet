@@ -4,6 +4,8 @@ import random { Rng }
 import ./history { unordered }
 
 pub type Reason =
+  // No chain of results or earlier suggestions links the two. Any outcome makes two pools one.
+  | link
   // One of the two has the fewest results, and has met the other least.
   | fill
 

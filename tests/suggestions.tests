@@ -51,3 +51,36 @@ test "an unavailable item's past results still count" {
   ranking = fit([tie<Text>("A", "X", 3), tie("B", "X", 2), tie("C", "X", 1), tie("A", "Y", 1)])
   expect either_way(ranking.suggestions(10, unavailable: ["X", "Y"])) == "fill BC"
 }
+
+test "pools are linked by their free items with the most results" {
+  ranking = fit(
+    series("A", "B", 3, 2)
+      + series("B", "C", 1, 1)
+      + series("D", "E", 2, 1)
+      + series("E", "F", 1, 1)
+  )
+  expect either_way(ranking.suggestions(10)) == "link BE, fill CF, fill AD"
+  expect ranking.suggestions(2) == ranking.suggestions(10)[..2]
+  expect either_way(ranking.suggestions(10, unavailable: ["B", "Q"])) == "link AE, fill CF"
+}
+
+fn six_strangers() -> List<Comparison<Text>> {
+  [win("A", "B", 0), win("C", "D", 0), win("E", "F", 0)]
+}
+
+test "items with no results are linked, until the suggestions connect them all" {
+  ranking = fit(six_strangers())
+  expect ranking.suggestions(10).map(s => s.reason) == [:link, :link, :link]
+
+  twice = ranking.suggestions(10, max_appearances: 2)
+  expect twice.map(s => s.reason) == [:link, :link, :link, :link, :link, :fill]
+  expect fit(six_strangers() + twice[..5].map(s => win(s.first, s.second))).pools.size == 1
+}
+
+test "nothing is suggested without room, or without two free items" {
+  ranking = fit(six_strangers())
+  expect ranking.suggestions(0).is_empty()
+  expect ranking.suggestions(10, max_appearances: 0).is_empty()
+  expect ranking.suggestions(10, unavailable: ["A", "B", "C", "E", "F"]).is_empty()
+  expect fit(List<Comparison<Text>>()).suggestions(10).is_empty()
+}
