@@ -15,6 +15,7 @@ import ./fitting/newton { Solution }
 import ./fitting/support { Cycles, OrderSupport, TieSupport }
 import ./planning/filling
 import ./planning/history { History }
+import ./planning/joining
 import ./planning/linking
 import ./planning/rounds { Request, Round }
 

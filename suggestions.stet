@@ -32,6 +32,17 @@ fn Ranking.plan(self, take request: Request) -> Round {
 
   var round = Round.new(request, past.balances), rng = random.new(past.seed)
   linking.link_pools(edit round, @links, past, edit rng)
+  joining.join_tiers(edit round, @links, @ranks(), edit rng)
   filling.fill(edit round, past, edit rng)
   round
+}
+
+// Each item's rank in its tier, by the item's number.
+fn Ranking.ranks(self) -> List<Int> {
+  var ranks = List.filled(@items.size, 0)
+  for numbers in @links.tiers {
+    for (rank, number) in ranked(numbers, @solution.parameters.strengths) { ranks[number] = rank }
+  }
+
+  ranks
 }

@@ -73,8 +73,16 @@ pub fn Arrows.lead_to_all(self, from: Int, goals: [Int]) -> Bool {
   true
 }
 
+// Everything that a chain leads to, including `from` itself.
+pub fn Arrows.reached_from(self, from: Int) -> Set<Int> {
+  var search = Search.new(from)
+  while not search.is_over() { search.advance(self) }
+
+  search.seen
+}
+
 // Arrows that can also be followed backward.
-pub type Routes { pub readonly forward: Arrows, backward: Arrows }
+pub type Routes { pub readonly forward: Arrows, pub readonly backward: Arrows }
   claim every (from, to) in @forward.pairs { @backward.pairs.has((to, from)) }
   claim every (to, from) in @backward.pairs { @forward.pairs.has((from, to)) }
 

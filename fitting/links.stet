@@ -99,6 +99,16 @@ pub fn Links.relation(self, a: Size, b: Size) -> Relation {
   if own < other { :above } else { :below }
 }
 
+// The other tiers from which a chain of wins leads to this one.
+pub fn Links.tiers_above(self, tier: Int) -> Set<Int> {
+  @beaten.backward.reached_from(tier).difference(Set.of([tier]))
+}
+
+// The other tiers to which a chain of wins leads from this one.
+pub fn Links.tiers_below(self, tier: Int) -> Set<Int> {
+  @beaten.forward.reached_from(tier).difference(Set.of([tier]))
+}
+
 fn arrows_of(matchups: [Matchup]) -> List<(Int, Int)> {
   claim every a: Int {
     every b: Int { result.has((a, b)) == matchups.any(m => m.has_arrow(a, b)) }

@@ -6,6 +6,8 @@ import ./history { unordered }
 pub type Reason =
   // No chain of results or earlier suggestions links the two. Any outcome makes two pools one.
   | link
+  // A chain of wins leads just one way. A win or a tie for the lower item puts both in one tier.
+  | join
   // One of the two has the fewest results, and has met the other least.
   | fill
 

@@ -84,3 +84,17 @@ test "nothing is suggested without room, or without two free items" {
   expect ranking.suggestions(10, unavailable: ["A", "B", "C", "E", "F"]).is_empty()
   expect fit(List<Comparison<Text>>()).suggestions(10).is_empty()
 }
+
+fn ladder_of_three() -> List<Comparison<Text>> { series("A", "B", 3, 1) + series("B", "C", 3, 1) }
+
+test "a tier is joined to the nearer end of the main tier, if a chain of wins leads between them" {
+  ranking = fit(ladder_of_three() + [win("U", "C"), win("A", "Z"), win("V", "Z")])
+  expect either_way(ranking.suggestions(10)) == "join AU, join CZ, fill BV"
+  expect either_way(ranking.suggestions(10, unavailable: ["A"])) == "join BU, join CZ"
+}
+
+test "the main tier offers the same item for as long as it's free" {
+  ranking = fit(ladder_of_three() + [win("U", "C"), win("W", "C")])
+  expect either_way(ranking.suggestions(10)) == "join AU, join BW"
+  expect either_way(ranking.suggestions(3, max_appearances: 2)) == "join AU, join AW, fill UW"
+}
