@@ -1,5 +1,6 @@
 // The specification's two main rules, said of any group of items. They don't mention chains, so a
-// mistake in the definition of one would show up here.
+// mistake in the definition of one would show up here. After them comes what a suggestion is good
+// for.
 
 part of bradleyterry
 
@@ -78,4 +79,35 @@ pub proof fn the_unbeaten_stand_apart<Item: Key + Copy + Owned>(
   chains.carries(arrows_of(ranking.input), outsider, member, item => not group.has(item))
   chains.arrows_lead(arrows_of(ranking.input))
   prove if has_met { arrows_of(ranking.input).has((member, outsider)) }
+}
+
+// Any outcome of a comparison leaves its two items linked. `suggestions` claims that a link's items
+// weren't before.
+pub proof fn a_result_links_its_items<Item: Key + Copy + Owned>(
+  comparisons: [Comparison<Item>],
+  one: Item,
+  other: Item,
+) {
+  require any c in comparisons { c.count > 0 and c.first == one and c.second == other }
+  claim are_linked(comparisons, one, other)
+
+  chains.arrows_lead(both_ways(arrows_of(comparisons)))
+  prove beat_or_tied(comparisons, one, other) or beat_or_tied(comparisons, other, one)
+  prove both_ways(arrows_of(comparisons)).has((one, other))
+}
+
+// If a chain leads from one item to another, as it does in a join, a win or a tie for the lower one
+// puts them in one tier.
+pub proof fn an_upset_joins_its_items<Item: Key + Copy + Owned>(
+  before: [Comparison<Item>],
+  added: [Comparison<Item>],
+  upper: Item,
+  lower: Item,
+) {
+  require wins_lead(before, upper, lower), beat_or_tied(added, lower, upper)
+  claim are_on_one_scale(before + added, upper, lower)
+
+  chains.widens(arrows_of(before), arrows_of(before + added))
+  chains.arrows_lead(arrows_of(before + added))
+  prove arrows_of(before + added).has((lower, upper))
 }

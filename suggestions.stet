@@ -8,6 +8,23 @@ pub type Reason = rounds.Reason
 // A comparison to make, in which `first` should go first.
 pub data Suggestion<Item: Owned> { first: Item, second: Item, reason: Reason }
 
+spec fn Suggestion.has<Item: Key + Copy + Owned>(self, item: Item) -> Bool {
+  @first == item or @second == item
+}
+
+// Whether the item is available, and could appear again after these suggestions.
+spec fn Ranking.is_free(
+  self,
+  item: Item,
+  listed: [Suggestion<Item>],
+  max_appearances: Int,
+  unavailable: [Item],
+) -> Bool {
+  is_named(item, @input)
+    and not unavailable.has(item)
+    and listed.count(s => s.has(item)) < max_appearances
+}
+
 // Returns up to `limit` comparisons to make next. No item is in more than `max_appearances` of
 // them, and those that are `unavailable` are in none.
 //
@@ -18,15 +35,90 @@ pub fn Ranking.suggestions(
   max_appearances: Size = 1,
   unavailable: [Item] = [],
 ) -> List<Suggestion<Item>> {
+  claim result.size <= limit
+  claim every item: Item { result.count(s => s.has(item)) <= max_appearances }
+  claim every s in result {
+    s.first != s.second
+      and is_named(s.first, @input)
+      and is_named(s.second, @input)
+      and not unavailable.has(s.first)
+      and not unavailable.has(s.second)
+  }
+
+  claim every at, s in result {
+    every earlier in result[..at] { not (earlier.has(s.first) and earlier.has(s.second)) }
+  }
+
+  claim every s in result {
+    match s.reason {
+      :link => not are_linked(@input, s.first, s.second)
+      :join => wins_lead(@input, s.first, s.second) != wins_lead(@input, s.second, s.first)
+      :fill => true
+    }
+  }
+
+  // The list only stops short when every two items that are still free have been paired.
+  claim result.size == limit or every a: Item {
+    every b: Item {
+      if a != b
+          and @is_free(a, result, max_appearances, unavailable)
+          and @is_free(b, result, max_appearances, unavailable) {
+        result.any(s => s.has(a) and s.has(b))
+      }
+    }
+  }
+
   numbers = Set.of(unavailable.filter_map(item => @items.position(item)))
-  @plan(Request { limit, max_appearances, unavailable: numbers }).pairs.map(pair => Suggestion {
+  round = @plan(Request { limit, max_appearances, unavailable: numbers })
+  listed: List<Suggestion<Item>> = round.pairs.map(pair => Suggestion {
     first: @items.key_at(pair.first),
     second: @items.key_at(pair.second),
     reason: pair.reason,
   })
+
+  // An item appears as often as its number does.
+  prove every item: Item {
+    listed.count(s => s.has(item))
+      == if @items.position(item) is some(number) { round.appearances[number] } else { 0 }
+  } by {
+    counts_agree(listed, item, round.pairs, @items.position(item) else -1)
+  }
+
+  prove every item: Item {
+    if @is_free(item, listed, max_appearances, unavailable) {
+      @items.position(item) is some(number) and round.is_free(number)
+    }
+  }
+
+  prove every a: Item {
+    every b: Item {
+      if not round.is_full()
+          and a != b
+          and @is_free(a, listed, max_appearances, unavailable)
+          and @is_free(b, listed, max_appearances, unavailable) {
+        listed.any(s => s.has(a) and s.has(b))
+      }
+    }
+  } by {
+    (one, other) = (@items.position(a) else 0, @items.position(b) else 0)
+    prove one != other and round.is_free(one) and round.is_free(other)
+    prove not round.can_pair(one, other)
+    prove round.pairs.any(pair => pair.has(one) and pair.has(other))
+    at = round.pairs.find_where(pair => pair.has(one) and pair.has(other)) else 0
+    prove listed[at].has(a) and listed[at].has(b)
+  }
+
+  listed
 }
 
-fn Ranking.plan(self, take request: Request) -> Round {
+fn Ranking.plan(self, request: Request) -> Round {
+  claim identical(result.request, request), result.appearances.size == @items.size
+  claim every pair in result.pairs {
+    linking.is_link(pair, @links) or joining.is_join(pair, @links) or pair.reason == :fill
+  }
+
+  claim result.is_complete()
+
   var past = History.new(@items.size)
   for comparison in @comparisons { past.add(as_matchup(comparison)) }
 
@@ -45,4 +137,19 @@ fn Ranking.ranks(self) -> List<Int> {
   }
 
   ranks
+}
+
+proof fn counts_agree<Item: Key + Copy + Owned>(
+  listed: [Suggestion<Item>],
+  item: Item,
+  pairs: [rounds.Pair],
+  number: Int,
+) {
+  require listed.size == pairs.size, every at, s in listed { s.has(item) == pairs[at].has(number) }
+  decreases listed.size
+  claim listed.count(s => s.has(item)) == pairs.count(pair => pair.has(number))
+
+  if listed.size > 0 {
+    counts_agree(listed[..listed.size - 1], item, pairs[..pairs.size - 1], number)
+  }
 }

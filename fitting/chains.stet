@@ -75,8 +75,21 @@ pub fn Arrows.lead_to_all(self, from: Int, goals: [Int]) -> Bool {
 
 // Everything that a chain leads to, including `from` itself.
 pub fn Arrows.reached_from(self, from: Int) -> Set<Int> {
+  claim every to: Int { result.has(to) == leads_to(@pairs, from, to) }
+
   var search = Search.new(from)
-  while not search.is_over() { search.advance(self) }
+  proof leads_to_itself(@pairs, from)
+  while not search.is_over() {
+    invariant search.is_from(@pairs, from)
+
+    search.advance(self)
+  }
+
+  prove every to: Int {
+    if leads_to(@pairs, from, to) { search.seen.has(to) }
+  } by {
+    carries(@pairs, from, to, item => search.seen.has(item))
+  }
 
   search.seen
 }

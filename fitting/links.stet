@@ -101,11 +101,29 @@ pub fn Links.relation(self, a: Size, b: Size) -> Relation {
 
 // The other tiers from which a chain of wins leads to this one.
 pub fn Links.tiers_above(self, tier: Int) -> Set<Int> {
+  claim every a, own in @tier_of {
+    every b, other in @tier_of {
+      if own == tier {
+        result.has(other) == (other != own and leads_to(@arrows, b, a))
+      }
+    }
+  }
+
+  proof chains.reverses(@beaten.forward.pairs, @beaten.backward.pairs)
+  proof chains.reverses(@beaten.backward.pairs, @beaten.forward.pairs)
   @beaten.backward.reached_from(tier).difference(Set.of([tier]))
 }
 
 // The other tiers to which a chain of wins leads from this one.
 pub fn Links.tiers_below(self, tier: Int) -> Set<Int> {
+  claim every a, own in @tier_of {
+    every b, other in @tier_of {
+      if own == tier {
+        result.has(other) == (other != own and leads_to(@arrows, a, b))
+      }
+    }
+  }
+
   @beaten.forward.reached_from(tier).difference(Set.of([tier]))
 }
 

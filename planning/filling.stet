@@ -12,11 +12,23 @@ import ./urn { Urn }
 type Cost = (Int, Int)
 
 pub fn fill(edit round: Round, past: History, edit rng: Rng) {
+  claim round.has_terms_of(old round)
+  claim every pair in round.pairs { pair.reason == :fill or (old round).pairs.has(pair) }
+  claim round.is_complete()
+
   var waiting = Urn.of(round.free_items(), item => results_of(item, round, past))
 
   // Costs only rise, so each item's search starts from the cost of its last partner.
   var floors: List<Cost> = List.filled(past.results.size, (0, 0))
   while not round.is_full() {
+    invariant round.has_terms_of(old round)
+    invariant every pair in round.pairs { pair.reason == :fill or (old round).pairs.has(pair) }
+    invariant every a: Int {
+      every b: Int {
+        if round.can_pair(a, b) { waiting.has(a) and waiting.has(b) }
+      }
+    }
+
     one = waiting.draw(edit rng) else return
 
     // An item with no partner isn't anyone else's either, so it stays out of the urn.
@@ -36,7 +48,23 @@ fn draw_partner(
   past: History,
   edit rng: Rng,
 ) -> Int? {
+  claim every item: Int {
+    if (old waiting).has(item) { waiting.has(item) or result == item }
+  }
+
+  claim if result is some(other) {
+    round.can_pair(one, other)
+  } else {
+    every item: Int {
+      if waiting.has(item) { not round.can_pair(one, item) }
+    }
+  }
+
   loop {
+    invariant every item: Int {
+      if (old waiting).has(item) { waiting.has(item) }
+    }
+
     (times_met, results) = floor
     drawn = waiting.draw_where(edit rng, results, other => {
       round.can_pair(one, other) and past.times_met(one, other) == times_met

@@ -2,12 +2,21 @@
 
 import graph { UnionFind }
 import random { Rng }
+import ../fitting/chains { connects }
 import ../fitting/links { Links }
 import ./history { History }
-import ./rounds { Round }
+import ./rounds { Pair, Round }
 import ./urn { Urn }
 
+pub spec fn is_link(pair: Pair, links: Links) -> Bool {
+  pair.reason == :link and not connects(links.arrows, pair.first, pair.second)
+}
+
 pub fn link_pools(edit round: Round, links: Links, past: History, edit rng: Rng) {
+  proved require round.pairs.is_empty()
+  claim round.has_terms_of(old round)
+  claim every pair in round.pairs { is_link(pair, links) }
+
   pool_of = links.tier_of.map(tier => links.pool_of[tier])
   var waiting = Urn.of(round.free_items(), item => -past.results[item]), linked = UnionFind.new()
 
@@ -15,10 +24,19 @@ pub fn link_pools(edit round: Round, links: Links, past: History, edit rng: Rng)
   // drawn.
   var floor = Int.min_value()
   while not round.is_full() {
+    invariant round.has_terms_of(old round)
+    invariant every pair in round.pairs { is_link(pair, links) }
+
     one = waiting.draw(edit rng) else return
     own = linked.find(pool_of[one])
-    other =
-      waiting.draw_where(edit rng, floor, item => linked.find(pool_of[item]) != own) else return
+    other = waiting.draw_where(edit rng, floor, item => {
+      invariant linked.smallest_in_set(pool_of[one]) == own
+
+      round.can_pair(one, item) and linked.find(pool_of[item]) != own
+    }) else return
+
+    prove round.can_pair(one, other)
+    prove pool_of[one] != pool_of[other]
     floor = -past.results[other]
     _ = linked.union(pool_of[one], pool_of[other])
     round.add(one, other, :link, edit rng)

@@ -40,10 +40,18 @@ fn table_size(results: [Comparison<Player>], limit: Size) -> Int {
   ranking.pools[0].tiers[0].standings.size
 }
 
+fn opener(results: [Comparison<Player>], injured: Player) -> Player? {
+  claim if succeeds { result != injured }
+
+  suggestions = fit(results).suggestions(1, unavailable: [injured])
+  (try suggestions.first()).first
+}
+
 fn main() {
   results = [tie(Player { name: "ann", team: 1 }, Player { name: "bo", team: 2 })]
   Console.print("{tiers_in_first_pool(results)} {table_size(results, 2)}")
   Console.print("{has_lead_if_chances(results, results[0].first, results[0].second)}")
+  Console.print("{opener(results, results[0].first) is none}")
 }
 END
 stet prove --thorough
