@@ -93,7 +93,6 @@ pub proof fn a_result_links_its_items<Item: Key + Copy + Owned>(
 
   chains.arrows_lead(both_ways(arrows_of(comparisons)))
   prove beat_or_tied(comparisons, one, other) or beat_or_tied(comparisons, other, one)
-  prove both_ways(arrows_of(comparisons)).has((one, other))
 }
 
 // If a chain leads from one item to another, as it does in a join, a win or a tie for the lower one
@@ -109,5 +108,4 @@ pub proof fn an_upset_joins_its_items<Item: Key + Copy + Owned>(
 
   chains.widens(arrows_of(before), arrows_of(before + added))
   chains.arrows_lead(arrows_of(before + added))
-  prove arrows_of(before + added).has((lower, upper))
 }

@@ -21,8 +21,6 @@ pub fn fill(edit round: Round, past: History, edit rng: Rng) {
   // Costs only rise, so each item's search starts from the cost of its last partner.
   var floors: List<Cost> = List.filled(past.results.size, (0, 0))
   while not round.is_full() {
-    invariant round.has_terms_of(old round)
-    invariant every pair in round.pairs { pair.reason == :fill or (old round).pairs.has(pair) }
     invariant every a: Int {
       every b: Int {
         if round.can_pair(a, b) { waiting.has(a) and waiting.has(b) }

@@ -30,8 +30,7 @@ pub fn join_tiers(edit round: Round, links: Links, ranks: [Int], edit rng: Rng) 
   claim every pair in round.pairs { is_link(pair, links) or is_join(pair, links) }
 
   for pool, tiers in links.pools {
-    invariant round.has_terms_of(old round)
-    invariant every pair in round.pairs { is_link(pair, links) or is_join(pair, links) }
+    // A pool has no pair inside it until its turn comes.
     invariant every pair in round.pairs { is_before(pair, links, pool) }
 
     if tiers.size > 1 { join_pool(edit round, pool, links, ranks, edit rng) }

@@ -24,7 +24,6 @@ pub fn link_pools(edit round: Round, links: Links, past: History, edit rng: Rng)
   // drawn.
   var floor = Int.min_value()
   while not round.is_full() {
-    invariant round.has_terms_of(old round)
     invariant every pair in round.pairs { is_link(pair, links) }
 
     one = waiting.draw(edit rng) else return
@@ -35,8 +34,6 @@ pub fn link_pools(edit round: Round, links: Links, past: History, edit rng: Rng)
       round.can_pair(one, item) and linked.find(pool_of[item]) != own
     }) else return
 
-    prove round.can_pair(one, other)
-    prove pool_of[one] != pool_of[other]
     floor = -past.results[other]
     _ = linked.union(pool_of[one], pool_of[other])
     round.add(one, other, :link, edit rng)

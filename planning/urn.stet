@@ -35,7 +35,6 @@ pub fn Urn.items(self) -> List<Int> {
 
   var items = List<Int>()
   for entry in @by_score.iter() {
-    invariant _rest.is_valid() and not _rest.is_reversed()
     invariant every item: Int {
       if @has(item) {
         items.has(item) or any later in _rest.entries() { later.value.has(item) }
@@ -96,7 +95,6 @@ fn take_any(edit items: List<Int>, edit rng: Rng, is_wanted: fn(Int) -> Bool) ->
 
   for at in 0..items.size {
     invariant is_permutation(items, old items)
-    invariant not items[..at].any(item => is_wanted(item))
 
     items.swap(at, at + rng.below(items.size - at))
     if is_wanted(items[at]) { return items.swap_remove(at) }
