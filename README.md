@@ -2,7 +2,8 @@
 A Stet package that turns wins, losses and ties between pairs of items into a ranking. It finds the
 Bradley-Terry strengths that make the results most likely, with standard errors, an order advantage,
 chances for any pair and the most surprising results. Where the results don't support a ranking, it
-says so and gives no number. Items can be names, ids or any other type that can be a Map's key.
+says so and gives no number, and it suggests which pairs to compare next. Items can be names, ids or
+any other type that can be a Map's key.
 
 Add it with `stet add PATH_TO_THIS_FOLDER stats/bradleyterry`. It uses no ports.
 
@@ -59,6 +60,8 @@ unlinked sets of drinks. Build it with `stet build demo/main.stet -o tmp/demo`, 
 | `ranking.predict(a, b)` | The chances of a win, a loss and a tie, or why there are none. With `is_ordered: true`, `a` comes first. |
 | `ranking.lead(a, b)` | How much stronger `a` is, with a standard error. Use this to ask if two items really differ. |
 | `ranking.most_surprising(limit)` | The results with the least chance, each with its index in the input. |
+| `ranking.suggestions(limit)` | Up to `limit` [pairs to compare next](#what-to-compare-next), with no item twice. Each has the item to go `first`, the `second` and a `reason`. |
+| `ranking.suggestions(limit, max_appearances: n, unavailable: items)` | The same, with each item up to `n` times, and none of those `items`. You can give either option alone. |
 
 ## Reading a ranking
 - A **pool** holds the items that some chain of comparisons links. Pools are never compared.
@@ -84,6 +87,50 @@ unlinked sets of drinks. Build it with `stet build demo/main.stet -o tmp/demo`, 
 - The **order advantage** adds to x for the item that came first. It's left out if the results can't
   tell it from strength or put no limit on it, as when the first item always won.
 
+## What to compare next
+Fit, ask for a round of pairs, add their results, and fit again:
+```stet
+import stats/bradleyterry { Comparison, Outcome, fit, in_order, win }
+
+// Judges two or more essays in 20 rounds.
+fn judge_essays(essays: [Text], judge: fn(Str, Str) -> Outcome) -> List<Comparison<Text>> {
+  // A count of 0 names the items that have no results yet.
+  var results = essays[1..].map(essay => win<Text>(essays[0], essay, count: 0))
+  for _ in 0..20 {
+    ranking = fit(results)
+    for pair in ranking.suggestions(essays.size / 2) {
+      results.push(in_order(pair.first, pair.second, judge(pair.first, pair.second)))
+    }
+  }
+
+  results
+}
+```
+An item is **free** while it's available and can appear again. An unavailable item's past results
+still count, and one that the ranking doesn't have is ignored. Results are numbered by their counts.
+No pair is suggested twice. The list is made in three stages, one for each `reason`, and stops at your
+limit.
+1. **`:link`** pairs the free item with the most results with the free item with the most among those
+   that no chain of results and earlier suggestions links it to. That repeats while it can. Any outcome
+   makes two pools one.
+2. **`:join`** gives one pair to each tier that a chain of wins puts above or below its pool's main
+   tier, if both have a free item. The main tier is the largest, or the first listed among equals. The
+   pair is the lowest ranked free item of the upper tier, and the highest ranked of the lower. A win
+   or a tie for the lower item puts the two in one tier.
+3. **`:fill`** pairs the free item with the fewest results with the free item that it has met least,
+   and among those the one with the fewest results. Each earlier suggestion counts as a result here.
+   That repeats until every two free items have been paired.
+
+The item with the smaller balance goes first. That's its times first less its times second, over the
+ordered results and earlier suggestions. Every other choice is made as if at random, and afresh when
+the results change. But the same input and request always give the same list, and a lower limit gives
+the start of it. Asking changes nothing in the ranking.
+
+**Fills ignore strengths on purpose.** Pairing by strength throughout can double the spread of the
+strengths, and makes the errors far too small. **Joins do a little of that,** since they go by rank.
+In 600 simulated runs of 20 rounds among 200 essays, 78% ended with a single table, and 93% of the
+strengths were within two errors of the truth, where exact errors would give 95%.
+
 ## Size
 Standard errors take time in proportion to the cube of a tier's size, and memory in proportion to its
 square. On one core, 5 million results among 300 items take under a second, a tier of 5,000 items
@@ -103,6 +150,11 @@ up to 45 s, and 6 s with no count over a million.
 
 For two items in different tiers, `predict` searches from both ends for a chain of wins. That's quick
 if they're near each other, but at worst it visits every tier of their pool.
+
+A full round of suggestions for 200,000 items takes under a second, and a million suggestions among
+them take 2 or 3 s. Each call goes through all the results, whatever its limit. With a large
+`max_appearances`, each fill may look at everyone that its item has met or been paired with. So asking
+for all 499,500 pairs of 1,000 items that had all met unevenly took up to 40 s.
 
 [bench/main.stet](bench/main.stet) times several shapes of data, and
 [slow/neighbors.stet](slow/neighbors.stet) checks that a large tier is as quick when only neighbors meet.
@@ -145,6 +197,12 @@ pools and tiers aren't proved, and `fit` would panic if they were wrong.
   outsider or gets a chance or a lead against one. `predict` never puts the outsider above, and a
   member has a smaller level than each outsider that it beat. It may have a larger level than one that
   it never met. These two are in [promises.stet](promises.stet).
+- No suggestion pairs an item with itself, repeats a pair either way round, or names an unavailable or
+  unknown item. Neither `limit` nor `max_appearances` is exceeded, and the list is shorter than `limit`
+  only if it has paired every two items that are still free.
+- No chain of comparisons links the two items of a link, and any result between them would. A chain
+  of wins and ties leads just one way between the items of a join, and a win or a tie for the lower
+  would put them in one tier. Which pairs are chosen is only tested.
 
 **Only tested:**
 - A tier's exact level, and the order in which pools, tiers of one level and items are listed. Pools,
@@ -163,6 +221,13 @@ pools and tiers aren't proved, and `fit` would panic if they were wrong.
 - Chances add up to 1. The surprises are the results that were predicted least, and equally likely
   ones keep the input's order.
 - Which concerns are listed, in what order, and which item each one leads to.
+- Each suggestion's pair, reason and order is one that a plain reading of the three stages allows, on
+  generated results among up to 12 items. Each link still makes two pools one after the links before
+  it have been played. The same request gives the same list, and a lower limit gives its start.
+- The choices that the stages leave open come up about equally often as the results change.
+- A full round for 200,000 items is quick. In 40 simulated runs of the essays, at least half end with
+  a single table, and at least 90% of the strengths in the largest tiers are within two errors of the
+  truth.
 - The search settles on 155,000 random inputs that mix counts of 1 with counts in the billions, with
   and without asking for halves, and finds the known leads of 100 ladders of up to 500 steps. But
   `:did_not_converge` isn't ruled out. Every fit is also checked as it runs: it's only returned once
