@@ -1,7 +1,11 @@
 # Notes
 
 ## Open questions
-None.
+- What should the list against a control say of an item outside the control's tier? The ticket gives
+  every row a lead, but rules 1 and 2 forbid one there, and rule 13 then forbids better or worse. For
+  now the item is listed, with the reason in place of a number, and is unclear. So one that went 30–0
+  against the control is `:above` and unclear, just like one that went 1–0. Should it have a verdict of
+  its own? And should unlinked items, which now come last, be left out?
 
 ## Rules that must always hold
 1. Items with no chain of comparisons between them are never ranked against each other.
@@ -23,6 +27,9 @@ None.
     items in one tier.
 12. The list of suggestions is shorter than my limit only if no two free items are left that it hasn't
     already paired.
+13. No item is called better or worse than my control unless its lead is more than two standard errors
+    from 0.
+14. If A is better when B is the control, B is worse when A is the control.
 
 ## Other rules
 - A comparison with a count of 0 names its items, and doesn't link them.
@@ -61,3 +68,8 @@ None.
 - Among items that share a rank, a join chooses as if at random, and not as they're listed.
 - The suggestions' open choices are drawn from the results, and never from what the items are called.
   So two inputs that differ only in their items' names get the same list, under those names.
+- The list against a control has every other item, so it's never empty. The control's pool comes first,
+  as the ranking lists it, and then the other pools do. Where no chain of wins leads between two items,
+  their order says nothing about strength.
+- A verdict doesn't look at `concerns`. If the order advantage was left out, a lead over the control
+  includes whatever came from going first.
