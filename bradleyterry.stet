@@ -2,7 +2,7 @@
 
 pub module
 
-part comparisons, ranking, predictions, surprises, concerns, suggestions
+part comparisons, ranking, predictions, contrasts, surprises, concerns, suggestions
 part rules, promises, ranking_lemmas
 
 import random

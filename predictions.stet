@@ -70,6 +70,11 @@ pub fn Ranking.lead(self, first: Item, second: Item) -> Estimate? {
 
   (a, b) = (try @items.position(first), try @items.position(second))
   if @links.tier_of[a] != @links.tier_of[b] { return none }
+  @lead_in_tier(a, b)
+}
+
+// The same, for the numbers of two items that share a tier.
+fn Ranking.lead_in_tier(self, a: Size, b: Size) -> Estimate {
   Estimate {
     value: @solution.parameters.strengths[a] - @solution.parameters.strengths[b],
     standard_error: @solution.covariance.variance_between(@links, a, b).sqrt(),

@@ -42,6 +42,11 @@ pub fn numbered_results(text: Str) -> List<Comparison<Int>> {
   })
 }
 
+// The wins and losses of `one` against `other`.
+pub fn series(one: Str, other: Str, wins: u32, losses: u32) -> List<Comparison<Text>> {
+  [win<Text>(one, other, wins), win<Text>(other, one, losses)]
+}
+
 // Each item from `start` on beats the next once, and the last beats the first.
 pub fn ring(size: Size, start: Int = 0) -> List<Comparison<Int>> {
   List.filled_by(size, at => win(start + at, start + (at + 1) % size))

@@ -1,4 +1,5 @@
 import bradleyterry { Comparison, Suggestion, fit, in_order, tie, win }
+import ./helpers { series }
 
 const billion = 1_000_000_000
 
@@ -10,10 +11,6 @@ fn in_turn(suggestions: [Suggestion<Text>]) -> Text {
 // The same, with each pair in alphabetical order.
 fn either_way(suggestions: [Suggestion<Text>]) -> Text {
   suggestions.map(s => "{s.reason.name} {[s.first, s.second].sorted().join("")}").join(", ")
-}
-
-fn series(one: Str, other: Str, wins: u32, losses: u32) -> List<Comparison<Text>> {
-  [win<Text>(one, other, wins), win<Text>(other, one, losses)]
 }
 
 test "a fill pairs the item with the fewest results with the one that it has met least" {

@@ -1,0 +1,62 @@
+// How the other items compare with one that's named as the control.
+
+part of bradleyterry
+
+// One item against the control. Its tally is over all its results, whoever they were against.
+pub data Contrast<Item: Owned> { item: Item, tally: Tally, lead: Lead, verdict: Verdict }
+
+// An item's lead over the control on equal terms, or why that isn't a number.
+pub type Lead =
+  // The two are in one tier. It's negative if the control is stronger.
+  | estimated(Estimate)
+  // A chain of wins leads from the item to the control, and none leads back, so the results put no
+  // limit on its lead. That's as true of one lucky win as of a hundred.
+  | above
+  | below
+  // They're linked, but no chain of wins leads either way.
+  | undecided
+  // No chain of comparisons links them.
+  | unlinked
+
+// An item is better or worse only if its lead is a number that's more than two standard errors from
+// 0. `unclear` doesn't mean equal.
+pub type Verdict = better | worse | unclear
+
+fn Lead.verdict(self) -> Verdict {
+  :estimated(lead) = self else return :unclear
+  margin = 2.0 * lead.standard_error
+  if lead.value > margin { :better } else if lead.value < -margin { :worse } else { :unclear }
+}
+
+// Compares every other item with `control`, or returns none if that isn't in the ranking.
+//
+// The control's pool comes first, as the ranking lists it, which is strongest first wherever the
+// results say who is stronger. The unlinked items follow, and aren't ranked by that.
+pub fn Ranking.against(self, control: Item) -> List<Contrast<Item>>? {
+  viewpoint = Viewpoint.new(@links, try @items.position(control))
+  standings = @pools.flat_map(pool => pool.tiers.flat_map(tier => tier.standings))
+  var contrasts = standings.filter(standing => standing.item != control).map(standing => {
+    lead = @lead_over(viewpoint, @items.position(standing.item) else panic("it was tallied"))
+    Contrast { item: standing.item, tally: standing.tally, lead, verdict: lead.verdict() }
+  })
+
+  contrasts.sort_by(contrast => contrast.lead is :unlinked)
+  contrasts
+}
+
+// The control's number, and the tiers above and below its own. Finding those once keeps a long
+// chain of tiers from being searched again for each item.
+type Viewpoint { control: Int, above: Set<Int>, below: Set<Int> }
+
+fn Viewpoint.new(links: Links, control: Int) -> Viewpoint {
+  tier = links.tier_of[control]
+  Viewpoint { control, above: links.tiers_above(tier), below: links.tiers_below(tier) }
+}
+
+fn Ranking.lead_over(self, viewpoint: Viewpoint, number: Int) -> Lead {
+  (tier, control_tier) = (@links.tier_of[number], @links.tier_of[viewpoint.control])
+  if tier == control_tier { return :estimated(@lead_in_tier(number, viewpoint.control)) }
+  if viewpoint.above.has(tier) { return :above }
+  if viewpoint.below.has(tier) { return :below }
+  if @links.pool_of[tier] == @links.pool_of[control_tier] { :undecided } else { :unlinked }
+}

@@ -1,0 +1,102 @@
+import bradleyterry { Comparison, Contrast, Ranking, Tally, fit, in_order, tie }
+import ./helpers { results, series }
+
+fn line(row: Contrast<Text>) -> Text {
+  lead = match row.lead {
+    :estimated(estimate) =>
+      "{estimate.value.round_to(4).to_fixed(4)} ± {estimate.standard_error.to_fixed(4)}"
+    :above | :below | :undecided | :unlinked => "{row.lead}"
+  }
+
+  "{row.item} {lead} {row.verdict.name}"
+}
+
+fn report(ranking: Ranking<Text>, control: Str = "C") -> Text {
+  rows = ranking.against(control) else return "no list"
+  rows.map(line).join(", ")
+}
+
+fn tally_in_row(ranking: Ranking<Text>, item: Str, control: Str = "C") -> Tally? {
+  (try ranking.against(control)).first_where(row => row.item == item)?.tally
+}
+
+fn three_rivals() -> Ranking<Text> {
+  fit(series("A", "C", 30, 10) + series("B", "C", 12, 8) + series("D", "C", 5, 20))
+}
+
+test "the others are listed strongest first, each with its lead over the control" {
+  ranking = three_rivals()
+  expect report(ranking)
+    == "A 1.0986 ± 0.3651 better, B 0.4055 ± 0.4564 unclear, D -1.3863 ± 0.5000 worse"
+  expect tally_in_row(ranking, "A") == Tally { wins: 30, losses: 10, ties: 0 }
+}
+
+test "one fit can be asked about another control, which the items needn't have met" {
+  ranking = three_rivals()
+  before = report(ranking)
+  expect report(ranking, "A")
+    == "B -0.6931 ± 0.5845 unclear, C -1.0986 ± 0.3651 worse, D -2.4849 ± 0.6191 worse"
+  expect tally_in_row(ranking, "C", control: "A") == Tally { wins: 38, losses: 47, ties: 0 }
+  expect report(ranking) == before
+}
+
+test "there's no list for a control that the ranking doesn't have" {
+  expect three_rivals().against("Q") is none
+  expect fit(List<Comparison<Text>>()).against("C") is none
+}
+
+test "the line is at two standard errors, and a larger lead can be less clear" {
+  ranking = fit(
+    series("A", "C", 8, 1)
+      + series("B", "C", 23, 11)
+      + series("D", "C", 20, 9)
+      + series("F", "C", 11, 23)
+  )
+  expect report(ranking)
+    == "A 2.0794 ± 1.0607 unclear, D 0.7985 ± 0.4014 unclear, "
+      + "B 0.7376 ± 0.3666 better, F -0.7376 ± 0.3666 worse"
+}
+
+test "items that share a rank keep the ranking's order" {
+  ranking = fit(series("Y", "C", 6, 3) + series("X", "C", 60, 30) + series("Z", "C", 5, 5))
+  expect report(ranking)
+    == "Y 0.6931 ± 0.7071 unclear, X 0.6931 ± 0.2236 better, Z 0.0000 ± 0.6325 unclear"
+}
+
+test "a lead counts ties as the fit did, and a tally counts them as ties" {
+  comparisons = series("A", "C", 30, 10) + [tie<Text>("A", "C", 20)]
+  (fitted, halved) = (fit(comparisons), fit(comparisons, ties_as_halves: true))
+  expect report(fitted) == "A 1.0986 ± 0.3651 better"
+  expect report(halved) == "A 0.6931 ± 0.2739 better"
+  expect tally_in_row(each(fitted, halved), "A") == Tally { wins: 30, losses: 10, ties: 20 }
+}
+
+test "a lead is on equal terms" {
+  ranking = fit([
+    in_order<Text>("A", "C", :first_won, 40),
+    in_order("A", "C", :second_won, 10),
+    in_order("C", "A", :first_won, 25),
+    in_order("C", "A", :second_won, 25),
+  ])
+
+  expect report(ranking) == "A 0.6931 ± 0.2264 better"
+}
+
+test "an item that never lost or never won is listed in its place, with no number" {
+  count: u32 = each(1, 30)
+  ranking = fit(series("D", "C", 0, count) + series("B", "C", 30, 10) + series("A", "C", count, 0))
+  expect report(ranking) == "A above unclear, B 1.0986 ± 0.3651 better, D below unclear"
+  expect report(ranking, "A") == "B below unclear, C below unclear, D below unclear"
+  expect tally_in_row(ranking, "A") == Tally { wins: count }
+}
+
+test "a level alone doesn't put an item above or below the control" {
+  expect report(fit(results("A>B B>D C>D")), "C")
+    == "A undecided unclear, B undecided unclear, D below unclear"
+}
+
+test "unlinked items come last, with no number, however strong they are in their own pool" {
+  ranking = fit(series("X", "Y", 90, 1) + series("A", "C", 10, 30) + series("N", "C", 0, 0))
+  expect report(ranking)
+    == "A -1.0986 ± 0.3651 worse, X unlinked unclear, Y unlinked unclear, N unlinked unclear"
+}
