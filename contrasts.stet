@@ -33,15 +33,55 @@ fn Lead.verdict(self) -> Verdict {
 // The control's pool comes first, as the ranking lists it, which is strongest first wherever the
 // results say who is stronger. The unlinked items follow, and aren't ranked by that.
 pub fn Ranking.against(self, control: Item) -> List<Contrast<Item>>? {
-  viewpoint = Viewpoint.new(@links, try @items.position(control))
-  standings = @pools.flat_map(pool => pool.tiers.flat_map(tier => tier.standings))
-  var contrasts = standings.filter(standing => standing.item != control).map(standing => {
-    lead = @lead_over(viewpoint, @items.position(standing.item) else panic("it was tallied"))
-    Contrast { item: standing.item, tally: standing.tally, lead, verdict: lead.verdict() }
-  })
+  claim (result is not none) == is_named(control, @input)
+  claim if result is some(rows) {
+    every item: Item {
+      rows.any(row => row.item == item) == (item != control and is_named(item, @input))
+    }
+  }
 
+  claim if result is some(rows) {
+    every row in rows { is_exact(row.tally, row.item, @input) }
+  }
+
+  claim if result is some(rows) {
+    every row in rows { row.lead.follows_chains(@input, row.item, control) }
+  }
+
+  claim if result is some(rows) {
+    every row in rows {
+      if row.lead is :estimated(lead) { identical(@lead(row.item, control), some(lead)) }
+    }
+  }
+
+  claim if result is some(rows) {
+    every row in rows { row.verdict.is_due(row.lead) }
+  }
+
+  viewpoint = Viewpoint.new(@links, try @items.position(control))
+  var contrasts =
+    items_in(@pools).filter(item => item != control).map(item => @contrast(item, viewpoint))
   contrasts.sort_by(contrast => contrast.lead is :unlinked)
   contrasts
+}
+
+// All the items, in the order of the pools, their tiers and their standings.
+fn items_in<Item: Key + Copy + Owned>(pools: [Pool<Item>]) -> List<Item> {
+  claim every item: Item {
+    result.has(item) == any place: Place { place.holds(pools, item) }
+  } by {
+    has_place(pools, item)
+  }
+
+  pools.flat_map(pool => pool.tiers.flat_map(tier => tier.standings.map(s => s.item)))
+}
+
+fn Ranking.contrast(self, item: Item, viewpoint: Viewpoint) -> Contrast<Item> {
+  claim result.verdict.is_due(result.lead)
+
+  number = @items.position(item) else panic("it was tallied")
+  lead = @lead_over(viewpoint, number)
+  Contrast { item, tally: @items.value_at(number), lead, verdict: lead.verdict() }
 }
 
 // The control's number, and the tiers above and below its own. Finding those once keeps a long

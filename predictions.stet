@@ -73,10 +73,17 @@ pub fn Ranking.lead(self, first: Item, second: Item) -> Estimate? {
   @lead_in_tier(a, b)
 }
 
-// The same, for the numbers of two items that share a tier.
+// The same, for the numbers of two items that share a tier. It's worked out one way round for both,
+// so swapping them can only change the sign.
 fn Ranking.lead_in_tier(self, a: Size, b: Size) -> Estimate {
-  Estimate {
-    value: @solution.parameters.strengths[a] - @solution.parameters.strengths[b],
-    standard_error: @solution.covariance.variance_between(@links, a, b).sqrt(),
+  (earlier, later) = (min(a, b), max(a, b))
+  lead = Estimate {
+    value: @solution.parameters.strengths[earlier] - @solution.parameters.strengths[later],
+    standard_error: @solution.covariance.variance_between(@links, earlier, later).sqrt(),
   }
+
+  if a <= b { lead } else { lead.negated() }
 }
+
+// Subtracting keeps a value of 0 from becoming -0.
+fn Estimate.negated(self) -> Estimate { Estimate { ..self, value: 0.0 - @value } }

@@ -1,6 +1,6 @@
 // The specification's two main rules, said of any group of items. They don't mention chains, so a
 // mistake in the definition of one would show up here. After them comes what a suggestion is good
-// for.
+// for, and then that a verdict doesn't depend on which of two items is the control.
 
 part of bradleyterry
 
@@ -108,4 +108,31 @@ pub proof fn an_upset_joins_its_items<Item: Key + Copy + Owned>(
 
   chains.widens(arrows_of(before), arrows_of(before + added))
   chains.arrows_lead(arrows_of(before + added))
+}
+
+// One item is better than another as the control exactly when the other is worse than it.
+pub proof fn verdicts_are_mirrored<Item: Key + Copy + Owned>(
+  ranking: Ranking<Item>,
+  a: Item,
+  b: Item,
+) {
+  claim if ranking.against(b) is some(against_b) and ranking.against(a) is some(against_a) {
+    against_b.any(row => row.item == a and row.verdict == :better)
+      == against_a.any(row => row.item == b and row.verdict == :worse)
+  }
+
+  against_b = ranking.against(b) else return
+  against_a = ranking.against(a) else return
+  prove every one in against_b {
+    every other in against_a {
+      if one.item == a and other.item == b { (one.verdict == :better) == (other.verdict == :worse) }
+    }
+  } by {
+    leads_are_mirrored(ranking, a, b)
+    if one.lead is :estimated(ab) and other.lead is :estimated(ba) {
+      prove identical(ab, ba.negated()) or identical(ba, ab.negated())
+      negating_swaps_verdicts(ab, one.verdict, other.verdict)
+      negating_swaps_verdicts(ba, other.verdict, one.verdict)
+    }
+  }
 }

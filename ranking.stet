@@ -27,6 +27,7 @@ pub type Ranking<Item: Key + Copy + Owned> {
   // These tie the private fields to the input.
   claim is_numbering(@comparisons, @items, @input), has_same_chains(@links.arrows, @items, @input)
   claim every item: Item { @items.has(item) == is_named(item, @input) }
+  claim every item, tally in @items { is_exact(tally, item, @input) }
   claim is_arranged(@pools, @items, @links)
 
 // Items that are linked by chains of comparisons. Its tiers are listed from the top level down.

@@ -123,3 +123,29 @@ spec fn follows_chains<Item: Key + Copy + Owned>(
     }
   }
 }
+
+// Whether this is the kind of lead that the chains between the item and the control call for.
+spec fn Lead.follows_chains<Item: Key + Copy + Owned>(
+  self,
+  comparisons: [Comparison<Item>],
+  item: Item,
+  control: Item,
+) -> Bool {
+  (leads, trails) = (wins_lead(comparisons, item, control), wins_lead(comparisons, control, item))
+  (self is :unlinked) == not are_linked(comparisons, item, control) and match self {
+    :estimated(_) => leads and trails
+    :above => leads and not trails
+    :below => trails and not leads
+    :undecided | :unlinked => not leads and not trails
+  }
+}
+
+// Whether this is the verdict that the lead calls for.
+spec fn Verdict.is_due(self, lead: Lead) -> Bool {
+  match lead {
+    :estimated(Estimate { value, standard_error }) => (self == :better)
+        == (value > 2.0 * standard_error)
+      and (self == :worse) == (value < -(2.0 * standard_error))
+    :above | :below | :undecided | :unlinked => self == :unclear
+  }
+}

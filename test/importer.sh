@@ -47,11 +47,19 @@ fn opener(results: [Comparison<Player>], injured: Player) -> Player? {
   (try suggestions.first()).first
 }
 
+fn first_to_beat(results: [Comparison<Player>], champion: Player) -> Player? {
+  claim if succeeds { result != champion }
+
+  rows = try fit(results).against(champion)
+  rows.first_where(row => row.verdict == :better)?.item
+}
+
 fn main() {
   results = [tie(Player { name: "ann", team: 1 }, Player { name: "bo", team: 2 })]
   Console.print("{tiers_in_first_pool(results)} {table_size(results, 2)}")
   Console.print("{has_lead_if_chances(results, results[0].first, results[0].second)}")
   Console.print("{opener(results, results[0].first) is none}")
+  Console.print("{first_to_beat(results, results[0].first) is none}")
 }
 END
 stet prove --thorough

@@ -1,0 +1,25 @@
+// Steps in the proofs about the list against a control.
+
+part of bradleyterry
+
+proof fn has_place<Item: Key + Copy + Owned>(pools: [Pool<Item>], item: Item) {
+  claim pools.any(p => p.tiers.any(t => t.standings.any(s => s.item == item)))
+    == any place: Place { place.holds(pools, item) }
+
+  pool = pools.find_where(p => p.tiers.any(t => t.standings.any(s => s.item == item))) else return
+  tier = pools[pool].tiers.find_where(t => t.standings.any(s => s.item == item)) else 0
+  row = pools[pool].tiers[tier].standings.find_where(s => s.item == item) else 0
+  prove Place { pool, tier, row }.holds(pools, item)
+}
+
+proof fn leads_are_mirrored<Item: Key + Copy + Owned>(ranking: Ranking<Item>, a: Item, b: Item) {
+  claim if a != b and ranking.lead(a, b) is some(ab) and ranking.lead(b, a) is some(ba) {
+    identical(ab, ba.negated()) or identical(ba, ab.negated())
+  }
+}
+
+proof fn negating_swaps_verdicts(lead: Estimate, one: Verdict, other: Verdict) {
+  claim if one.is_due(:estimated(lead)) and other.is_due(:estimated(lead.negated())) {
+    (one == :better) == (other == :worse) and (one == :worse) == (other == :better)
+  }
+}
