@@ -130,7 +130,6 @@ pub proof fn verdicts_are_mirrored<Item: Key + Copy + Owned>(
   } by {
     leads_are_mirrored(ranking, a, b)
     if one.lead is :estimated(ab) and other.lead is :estimated(ba) {
-      prove identical(ab, ba.negated()) or identical(ba, ab.negated())
       negating_swaps_verdicts(ab, one.verdict, other.verdict)
       negating_swaps_verdicts(ba, other.verdict, one.verdict)
     }
