@@ -59,6 +59,7 @@ unlinked sets of drinks. Build it with `stet build demo/main.stet -o tmp/demo`, 
 | `ranking.ties` | The chance of a tie between equals, or why that wasn't fitted: `:no_ties`, `:counted_as_halves` if the results forced that, or `:halves_as_asked`. |
 | `ranking.predict(a, b)` | The chances of a win, a loss and a tie, or why there are none. With `is_ordered: true`, `a` comes first. |
 | `ranking.lead(a, b)` | How much stronger `a` is, with a standard error. Use this to ask if two items really differ. |
+| `ranking.against(control)` | Every other item's tally, lead and verdict [against a control](#comparing-with-a-control), or none if the ranking doesn't have it. |
 | `ranking.most_surprising(limit)` | The results with the least chance, each with its index in the input. |
 | `ranking.suggestions(limit)` | Up to `limit` [pairs to compare next](#what-to-compare-next), with no item twice. Each has the item to go `first`, the `second` and a `reason`. |
 | `ranking.suggestions(limit, max_appearances: n, unavailable: items)` | The same, with each item up to `n` times, and none of those `items`. You can give either option alone. |
@@ -86,6 +87,54 @@ unlinked sets of drinks. Build it with `stet build demo/main.stet -o tmp/demo`, 
   then lowers the lead to 0.59.
 - The **order advantage** adds to x for the item that came first. It's left out if the results can't
   tell it from strength or put no limit on it, as when the first item always won.
+
+## Comparing with a control
+Name one item as the control, and get all the others, strongest first. They needn't have met it.
+Asking changes nothing in the ranking, so you can try several controls on one fit.
+```stet
+import stats/bradleyterry { fit, win }
+
+fn main() {
+  ranking = fit([
+    win<Text>("mint", "plain", count: 30),
+    win("plain", "mint", count: 10),
+    win("lemon", "plain", count: 12),
+    win("plain", "lemon", count: 8),
+    win("honey", "plain", count: 3),
+  ])
+
+  rows = ranking.against("plain") else return
+  for row in rows {
+    lead = match row.lead {
+      :estimated(gap) => "{gap.value.to_fixed(2)} ± {gap.standard_error.to_fixed(2)}"
+      :above => "in a higher tier"
+      :below => "in a lower tier"
+      :undecided | :unlinked => "not comparable"
+    }
+
+    Console.print("{row.item}, {row.tally.wins}–{row.tally.losses}: {lead}, {row.verdict.name}")
+  }
+}
+```
+```text
+honey, 3–0: in a higher tier, unclear
+mint, 30–10: 1.10 ± 0.37, better
+lemon, 12–8: 0.41 ± 0.46, unclear
+```
+A row's `tally` is over all your results. Its `lead` is on equal terms, with neither going first, and is
+negative if the control is stronger. Its `verdict` is `:better` if the lead is more than two standard
+errors above 0, `:worse` if it's more than two below, and otherwise `:unclear`.
+- **Unclear doesn't mean equal.** It means that the results so far can't tell.
+- **Each verdict is made alone.** So among many items that are really no different from the control,
+  about 1 in 20 will be called better or worse by chance.
+- **Only an item in the control's tier has a number for its lead,** so any other is unclear, even at
+  30–0. Its lead is `:above` or `:below` if a chain of wins leads just one way, `:undecided` if none
+  leads either way, and `:unlinked` if no chain of comparisons links the two. Show that in your report,
+  and get more results: `suggestions` offers [links and joins](#what-to-compare-next) first.
+- **The order is the ranking's,** also for items that share a rank, except that unlinked items come
+  last. Where an undecided or unlinked item is listed says nothing about how it compares with the control.
+- **Check `concerns` too.** If an order advantage couldn't be fitted, as when the control always went
+  second, a lead that only comes from going first can be called better.
 
 ## What to compare next
 Fit, ask for a round of pairs, add their results, and fit again:
@@ -151,6 +200,8 @@ up to 45 s, and 6 s with no count over a million.
 For two items in different tiers, `predict` searches from both ends for a chain of wins. That's quick
 if they're near each other, but at worst it visits every tier of their pool.
 
+A list against a control takes under a second, for a tier of 10,000 items or a chain of a million tiers.
+
 A full round of suggestions for 200,000 items takes under a second, and a million suggestions among
 them take 2 or 3 s. Each call goes through all the results, whatever its limit. With a large
 `max_appearances`, each fill may look at everyone that its item has met or been paired with. So asking
@@ -197,6 +248,13 @@ pools and tiers aren't proved, and `fit` would panic if they were wrong.
   outsider or gets a chance or a lead against one. `predict` never puts the outsider above, and a
   member has a smaller level than each outsider that it beat. It may have a larger level than one that
   it never met. These two are in [promises.stet](promises.stet).
+- `against` gives a list exactly when the input names the control. It has a row for every other item
+  and for nothing else, with that item's exact tally. A row has a number exactly when chains lead both
+  ways between it and the control, and that's the one that `lead` gives. Otherwise its reason is the
+  one that the chains call for.
+- A row is better exactly when its lead is a number that's more than two standard errors above 0, and
+  worse exactly when it's more than two below. A is better with B as the control exactly when B is
+  worse with A as the control.
 - No suggestion pairs an item with itself, repeats a pair either way round, or names an unavailable or
   unknown item. Neither `limit` nor `max_appearances` is exceeded, and the list is shorter than `limit`
   only if it has paired every two items that are still free.
@@ -221,6 +279,9 @@ pools and tiers aren't proved, and `fit` would panic if they were wrong.
 - Chances add up to 1. The surprises are the results that were predicted least, and equally likely
   ones keep the input's order.
 - Which concerns are listed, in what order, and which item each one leads to.
+- The order of the list against a control, and that no item is in it twice. It's quick for 2,000 rivals
+  and for a chain of 200,000 tiers. In simulated tests of items that equal the control, about 1 in 20
+  are called better or worse.
 - Each suggestion's pair, reason and order is one that a plain reading of the three stages allows, on
   generated results among up to 12 items. Each link still makes two pools one after the links before
   it have been played. The same request gives the same list, and a lower limit gives its start.
