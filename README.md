@@ -211,9 +211,14 @@ for all 499,500 pairs of 1,000 items that had all met unevenly took up to 40 s.
 [slow/neighbors.stet](slow/neighbors.stet) checks that a large tier is as quick when only neighbors meet.
 
 ## What's proved and what's tested
-The proofs are for items that are Ints, and for calls that return. Nothing proves that `fit` returns
-a ranking, and nothing proves that a strength, an error or a chance has the right value.
-[rules.stet](rules.stet) defines the words that the claims use.
+**The arithmetic is only tested.** Nothing proves that a strength, a lead, an error or a chance has the
+right value, or even that a lead has the right sign. So a verdict is proved to follow from its lead and
+error, but not to be right. Nor is it proved that `fit` returns a ranking. The proofs are for items that
+are Ints, and for calls that return.
+
+Below, a *chain* runs from one item to another through wins and ties, as when A beat B and B tied with
+C. Items are *linked* if comparisons connect them, whoever won. [rules.stet](rules.stet) has the exact
+definitions.
 
 **Proved:**
 - Every tally, from `tallies` or in a ranking's pools, is exactly the item's wins, losses and ties in
@@ -221,55 +226,55 @@ a ranking, and nothing proves that a strength, an error or a chance has the righ
 - `fit` gives `:too_many_comparisons` exactly when there are over 2^29 comparisons. Otherwise it gives
   `:compared_with_itself` exactly when an item is, with the index of the first such comparison.
 - If you ask for halves, `ties` is `:halves_as_asked` or `:no_ties`. If you don't, it's never
-  `:halves_as_asked`.
-- `concerns` is empty exactly when the ranking has one pool and one tier, has no strength with an
-  error over 10, and doesn't say that it left out the order advantage or was forced to count halves.
+  `:halves_as_asked`. That the ties are then counted as it says is only tested.
+- `concerns` is empty exactly when there's one pool with one tier, no strength has an error over 10,
+  and the ranking reports neither a left-out order advantage nor forced halves.
 
 **Checked on every call of `fit`,** by a check that's proved to be enough. The searches that find the
 pools and tiers aren't proved, and `fit` would panic if they were wrong.
 - The pools list each item of the input once, and no other. No pool or tier is empty.
-- Two items share a pool exactly when a chain of comparisons links them. They share a tier exactly
-  when chains of wins and ties lead both ways. If a chain leads only one way, its start is in an
-  earlier tier with a smaller level. An item has a strength exactly when it isn't alone in its tier.
+- Two items share a pool exactly when they're linked, and a tier exactly when chains run both ways. If
+  a chain runs only one way, it starts in an earlier tier with a smaller level.
+- An item has a strength exactly when it isn't alone in its tier.
 
-**Proved of any call that passed that check, and of its ranking:**
-- `fit` gives `:tier_too_large` exactly when neither refusal above applies, and more than
-  `max_tier_size` items each lead to all the others by chains of wins and ties. The problem has the
-  size of the largest such group, and the limit. No ranking has a tier over the limit.
-- `predict` gives chances, and `lead` gives a number, exactly when chains lead both ways. `predict`
-  puts one item above the other exactly when a chain leads only from it, and says `:unlinked` exactly
-  when no chain of comparisons links them. Neither answers for an item that the input doesn't name.
-- `single_table` gives a table exactly when there are items and chains lead from each to all the
-  others. It then has every item.
+**Proved, once that check has passed:**
+- `fit` gives `:tier_too_large` exactly when a tier has over `max_tier_size` items and neither refusal
+  above applies. The problem has the largest tier's size, and the limit.
+- `predict` gives chances, and `lead` gives a number, exactly when the two items share a tier. `predict`
+  puts one above the other exactly when a chain runs only from it, and says `:unlinked` exactly when
+  they aren't linked. Neither answers for an item that the input doesn't name.
+- `single_table` gives a table exactly when there's just one tier. It then has every item.
 - Each surprise is the input's comparison at its index, and is between two items of one tier. Which
   ones are listed is only tested.
 - If a group never met the rest, no member shares a pool with an outsider, and `predict` says
-  `:unlinked` for the two. If it never lost or tied against the rest, no member shares a tier with an
-  outsider or gets a chance or a lead against one. `predict` never puts the outsider above, and a
-  member has a smaller level than each outsider that it beat. It may have a larger level than one that
-  it never met. These two are in [promises.stet](promises.stet).
+  `:unlinked` for the two.
+- If a group never lost or tied against the rest, no member shares a tier with an outsider, gets a
+  chance or a lead against one, or is put below one by `predict`. A member has a smaller level than each
+  outsider that it beat, but may have a larger level than one that it never met. Both rules about
+  groups are in [promises.stet](promises.stet).
 - `against` gives a list exactly when the input names the control. It has a row for every other item
-  and for nothing else, with that item's exact tally. A row has a number exactly when chains lead both
-  ways between it and the control, and that's the one that `lead` gives. Otherwise its reason is the
-  one that the chains call for.
+  and for nothing else, with that item's exact tally. An item in the control's tier gets the number that
+  `lead` gives, and any other gets the right reason for having none.
 - A row is better exactly when its lead is a number that's more than two standard errors above 0, and
   worse exactly when it's more than two below. A is better with B as the control exactly when B is
   worse with A as the control.
 - No suggestion pairs an item with itself, repeats a pair either way round, or names an unavailable or
   unknown item. Neither `limit` nor `max_appearances` is exceeded, and the list is shorter than `limit`
   only if it has paired every two items that are still free.
-- No chain of comparisons links the two items of a link, and any result between them would. A chain
-  of wins and ties leads just one way between the items of a join, and a win or a tie for the lower
-  would put them in one tier. Which pairs are chosen is only tested.
+- The two items of a link are in different pools, and any result between them would make those one. A
+  join's items have a chain just one way, and a win or a tie for the lower would put them in one tier.
+  Which pairs are chosen, and which item goes first, is only tested.
 
 **Only tested:**
 - A tier's exact level, and the order in which pools, tiers of one level and items are listed. Pools,
   tiers and levels agree with a plain search for chains, on generated results and on every pattern of
   wins among four items. The check accepts the tiers of a million items.
 - A tier of 50,000 items is refused quickly.
-- Strengths, ranks and standard errors agree with a plain model that uses full matrices, and has the
-  same limit on errors (NOTES.md). Two published fits are matched. In simulated leagues, about 95% of
-  estimates are within two errors of the truth.
+- Strengths, leads, ranks and standard errors agree with a plain model that uses full matrices, and has
+  the same limit on errors (NOTES.md). Two published fits are matched.
+- In simulated leagues of five items and 300 results, about 95% of estimates are within two errors of
+  the truth. With many items and few results for each, the order advantage and the chance of a tie can
+  come out too high, by more than their errors suggest ([REVIEWS.md](REVIEWS.md)).
 - The order advantage and the tie term are fitted exactly when a plain search finds that the results
   limit them. That's tried on up to three tiers of up to five items, in one pool or several.
 - With halves asked for and no ordered result, one more loss to an item of the same tier doesn't raise
@@ -280,12 +285,14 @@ pools and tiers aren't proved, and `fit` would panic if they were wrong.
   ones keep the input's order.
 - Which concerns are listed, in what order, and which item each one leads to.
 - The order of the list against a control, and that no item is in it twice. It's quick for 2,000 rivals
-  and for a chain of 200,000 tiers. In simulated tests of items that equal the control, about 1 in 20
-  are called better or worse.
+  and for a chain of 200,000 tiers.
+- About 1 in 20 items that equal the control are called better or worse, in simulated tests with no tie
+  or order. If many ties count as halves, the errors are too large, and far fewer are.
 - Each suggestion's pair, reason and order is one that a plain reading of the three stages allows, on
   generated results among up to 12 items. Each link still makes two pools one after the links before
   it have been played. The same request gives the same list, and a lower limit gives its start.
-- The choices that the stages leave open come up about equally often as the results change.
+- The choices that the stages leave open come up about equally often as the results change. The order
+  of the joins isn't one of those: tiers take their turns as the ranking lists them.
 - A full round for 200,000 items is quick. In 40 simulated runs of the essays, at least half end with
   a single table, and at least 90% of the strengths in the largest tiers are within two errors of the
   truth.
