@@ -100,3 +100,30 @@ test "unlinked items come last, with no number, however strong they are in their
   expect report(ranking)
     == "A -1.0986 ± 0.3651 worse, X unlinked unclear, Y unlinked unclear, N unlinked unclear"
 }
+
+// The wins and losses of `first` against `second`, in that order.
+fn going_first(first: Str, second: Str, wins: u32, losses: u32) -> List<Comparison<Text>> {
+  [in_order(first, second, :first_won, wins), in_order(first, second, :second_won, losses)]
+}
+
+test "an item that always went first is unclear, and keeps its numbers" {
+  ranking = fit(
+    going_first("A", "C", 300, 100) + going_first("D", "C", 100, 300) + series("B", "C", 40, 10)
+  )
+  expect report(ranking)
+    == "B 1.3863 ± 0.3536 better, A 1.0986 ± 0.1155 unclear, D -1.0986 ± 0.1155 unclear"
+  expect report(ranking, "A").contains("C -1.0986 ± 0.1155 unclear")
+}
+
+test "an item that only won when it went first is unclear" {
+  ranking = fit(going_first("A", "C", 30, 0) + going_first("C", "A", 10, 0))
+  expect report(ranking) == "A 1.0986 ± 0.3651 unclear"
+}
+
+test "wins in both orders earn a verdict, also at the end of a chain" {
+  comparisons = going_first("A", "C", 20, 0) + going_first("C", "A", 5, 15)
+  expect fit(comparisons).order_advantage == :unbounded
+  expect report(fit(comparisons)) == "A 1.9459 ± 0.4781 better"
+  expect report(fit(comparisons + series("B", "A", 6, 6)))
+    == "A 1.9459 ± 0.4781 better, B 1.9459 ± 0.7496 better"
+}
