@@ -9,7 +9,7 @@ import random
 import ./fitting/chains { both_ways, connects, leads_to }
 import ./fitting/groups
 import ./fitting/links { Links }
-import ./fitting/matchups { Matchup, Merger }
+import ./fitting/matchups { Matchup, Merger, Steps }
 import ./fitting/model { ByOutcome, Pairing, Parameters, Sample, Term }
 import ./fitting/newton { Solution }
 import ./fitting/support { Cycles, OrderSupport, TieSupport }
@@ -176,7 +176,7 @@ fn numbered_by<Item: Key + Copy + Owned>(
 fn merged(comparisons: [Comparison<Int>]) -> List<Matchup> {
   claim every a: Int {
     every b: Int {
-      result.any(m => m.has_arrow(a, b)) == beat_or_tied(comparisons, a, b)
+      result.any(m => m.has_arrow(a, b)) == beat_or_tied(comparisons, a, b, :all)
     }
   }
 
@@ -184,7 +184,7 @@ fn merged(comparisons: [Comparison<Int>]) -> List<Matchup> {
   for at, comparison in comparisons {
     invariant every a: Int {
       every b: Int {
-        merger.has_arrow(a, b) == beat_or_tied(comparisons[..at], a, b)
+        merger.has_arrow(a, b) == beat_or_tied(comparisons[..at], a, b, :all)
       }
     }
 

@@ -18,8 +18,15 @@ proof fn leads_are_mirrored<Item: Key + Copy + Owned>(ranking: Ranking<Item>, a:
   }
 }
 
-proof fn negating_swaps_verdicts(lead: Estimate, one: Verdict, other: Verdict) {
-  claim if one.is_due(:estimated(lead)) and other.is_due(:estimated(lead.negated())) {
+proof fn negating_swaps_verdicts(
+  lead: Estimate,
+  one: Verdict,
+  other: Verdict,
+  may_lead: Bool,
+  may_trail: Bool,
+) {
+  claim if one.is_due(:estimated(lead), may_lead, may_trail)
+      and other.is_due(:estimated(lead.negated()), may_trail, may_lead) {
     (one == :better) == (other == :worse) and (one == :worse) == (other == :better)
   }
 }

@@ -55,7 +55,13 @@ pub fn Ranking.against(self, control: Item) -> List<Contrast<Item>>? {
   }
 
   claim if result is some(rows) {
-    every row in rows { row.verdict.is_due(row.lead) }
+    every row in rows {
+      row.verdict.is_due(
+        row.lead,
+        @may_call_stronger(row.item, control),
+        @may_call_stronger(control, row.item),
+      )
+    }
   }
 
   viewpoint = Viewpoint.new(@links, try @items.position(control))
@@ -77,8 +83,6 @@ fn items_in<Item: Key + Copy + Owned>(pools: [Pool<Item>]) -> List<Item> {
 }
 
 fn Ranking.contrast(self, item: Item, viewpoint: Viewpoint) -> Contrast<Item> {
-  claim result.verdict.is_due(result.lead)
-
   number = @items.position(item) else panic("it was tallied")
   lead = @lead_over(viewpoint, number)
   Contrast { item, tally: @items.value_at(number), lead, verdict: lead.verdict() }

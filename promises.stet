@@ -1,6 +1,7 @@
 // The specification's two main rules, said of any group of items. They don't mention chains, so a
 // mistake in the definition of one would show up here. After them comes what a suggestion is good
-// for, and then that a verdict doesn't depend on which of two items is the control.
+// for, and then that a verdict doesn't depend on which of two items is the control, and can't be
+// won just by going first.
 
 part of bradleyterry
 
@@ -26,8 +27,13 @@ pub proof fn strangers_are_never_ranked<Item: Key + Copy + Owned>(
     }
   }
 
-  chains.carries(arrows_of(ranking.input), member, outsider, item => group.has(item))
-  chains.carries(both_ways(arrows_of(ranking.input)), member, outsider, item => group.has(item))
+  chains.carries(arrows_of(ranking.input, :all), member, outsider, item => group.has(item))
+  chains.carries(
+    both_ways(arrows_of(ranking.input, :all)),
+    member,
+    outsider,
+    item => group.has(item),
+  )
 }
 
 // If a group never lost or tied against the rest, no member shares a tier with an outsider, trails
@@ -76,9 +82,9 @@ pub proof fn the_unbeaten_stand_apart<Item: Key + Copy + Owned>(
     }
   }
 
-  chains.carries(arrows_of(ranking.input), outsider, member, item => not group.has(item))
-  chains.arrows_lead(arrows_of(ranking.input))
-  prove if has_met { arrows_of(ranking.input).has((member, outsider)) }
+  chains.carries(arrows_of(ranking.input, :all), outsider, member, item => not group.has(item))
+  chains.arrows_lead(arrows_of(ranking.input, :all))
+  prove if has_met { arrows_of(ranking.input, :all).has((member, outsider)) }
 }
 
 // Any outcome of a comparison leaves its two items linked. `suggestions` claims that a link's items
@@ -91,8 +97,8 @@ pub proof fn a_result_links_its_items<Item: Key + Copy + Owned>(
   require any c in comparisons { c.count > 0 and c.first == one and c.second == other }
   claim are_linked(comparisons, one, other)
 
-  chains.arrows_lead(both_ways(arrows_of(comparisons)))
-  prove beat_or_tied(comparisons, one, other) or beat_or_tied(comparisons, other, one)
+  chains.arrows_lead(both_ways(arrows_of(comparisons, :all)))
+  prove beat_or_tied(comparisons, one, other, :all) or beat_or_tied(comparisons, other, one, :all)
 }
 
 // If a chain leads from one item to another, as it does in a join, a win or a tie for the lower one
@@ -103,11 +109,11 @@ pub proof fn an_upset_joins_its_items<Item: Key + Copy + Owned>(
   upper: Item,
   lower: Item,
 ) {
-  require wins_lead(before, upper, lower), beat_or_tied(added, lower, upper)
+  require wins_lead(before, upper, lower), beat_or_tied(added, lower, upper, :all)
   claim are_on_one_scale(before + added, upper, lower)
 
-  chains.widens(arrows_of(before), arrows_of(before + added))
-  chains.arrows_lead(arrows_of(before + added))
+  chains.widens(arrows_of(before, :all), arrows_of(before + added, :all))
+  chains.arrows_lead(arrows_of(before + added, :all))
 }
 
 // One item is better than another as the control exactly when the other is worse than it.
@@ -130,8 +136,43 @@ pub proof fn verdicts_are_mirrored<Item: Key + Copy + Owned>(
   } by {
     leads_are_mirrored(ranking, a, b)
     if one.lead is :estimated(ab) and other.lead is :estimated(ba) {
-      negating_swaps_verdicts(ab, one.verdict, other.verdict)
-      negating_swaps_verdicts(ba, other.verdict, one.verdict)
+      (may_lead, may_trail) = (ranking.may_call_stronger(a, b), ranking.may_call_stronger(b, a))
+      negating_swaps_verdicts(ab, one.verdict, other.verdict, may_lead, may_trail)
+      negating_swaps_verdicts(ba, other.verdict, one.verdict, may_trail, may_lead)
     }
+  }
+}
+
+// If the control went second in every result, no item is called better or worse. That such results
+// never give an order advantage is only tested, since it rests on the graph library's search.
+pub proof fn going_first_earns_no_verdict<Item: Key + Copy + Owned>(
+  ranking: Ranking<Item>,
+  control: Item,
+) {
+  require every c in ranking.input { c.count == 0 or (c.is_ordered and c.second == control) }
+  require ranking.order_advantage is :confounded | :unbounded
+
+  claim if ranking.against(control) is some(rows) {
+    every row in rows { row.verdict != :better and row.verdict != :worse }
+  }
+
+  prove every other: Item {
+    if other != control {
+      not ranking.may_call_stronger(other, control)
+        and not ranking.may_call_stronger(control, other)
+    }
+  } by {
+    chains.carries(
+      arrows_of(ranking.input, :not_from_first),
+      other,
+      control,
+      item => item != control,
+    )
+    chains.carries(
+      arrows_of(ranking.input, :not_from_second),
+      control,
+      other,
+      item => item == control,
+    )
   }
 }

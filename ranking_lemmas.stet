@@ -154,7 +154,7 @@ proof fn numbers_keep_chains<Item: Key + Copy + Owned>(
   require chains.fit_in_ints(arrows)
   require is_numbering(numbered, items, comparisons)
   require every a: Int {
-    every b: Int { arrows.has((a, b)) == beat_or_tied(numbered, a, b) }
+    every b: Int { arrows.has((a, b)) == beat_or_tied(numbered, a, b, :all) }
   }
 
   claim has_same_chains(arrows, items, comparisons)
@@ -163,28 +163,28 @@ proof fn numbers_keep_chains<Item: Key + Copy + Owned>(
   prove every (a, b) in arrows {
     0 <= a < items.size
       and 0 <= b < items.size
-      and beat_or_tied(comparisons, items.key_at(a), items.key_at(b))
+      and beat_or_tied(comparisons, items.key_at(a), items.key_at(b), :all)
   } by {
-    prove beat_or_tied(numbered, a, b)
-    at = numbered.find_where(c => c.has_arrow(a, b)) else 0
-    prove numbered[at].has_arrow(a, b)
+    prove beat_or_tied(numbered, a, b, :all)
+    at = numbered.find_where(c => c.has_arrow(a, b, :all)) else 0
+    prove numbered[at].has_arrow(a, b, :all)
     prove items.key_at(numbered[at].first) == comparisons[at].first
     prove items.key_at(numbered[at].second) == comparisons[at].second
-    prove comparisons[at].has_arrow(items.key_at(a), items.key_at(b))
+    prove comparisons[at].has_arrow(items.key_at(a), items.key_at(b), :all)
   }
 
-  prove every (from, to) in arrows_of(comparisons) {
+  prove every (from, to) in arrows_of(comparisons, :all) {
     items.position(from) is some(a) and items.position(to) is some(b) and arrows.has((a, b))
   } by {
-    prove beat_or_tied(comparisons, from, to)
-    at = comparisons.find_where(c => c.has_arrow(from, to)) else 0
-    prove numbered[at].has_arrow(items.position(from) else 0, items.position(to) else 0)
+    prove beat_or_tied(comparisons, from, to, :all)
+    at = comparisons.find_where(c => c.has_arrow(from, to, :all)) else 0
+    prove numbered[at].has_arrow(items.position(from) else 0, items.position(to) else 0, :all)
   }
 
-  prove are_numbered(arrows, items, arrows_of(comparisons))
+  prove are_numbered(arrows, items, arrows_of(comparisons, :all))
 
-  numbered_arrows_lead(arrows, items, arrows_of(comparisons))
-  numbered_arrows_lead(both_ways(arrows), items, both_ways(arrows_of(comparisons)))
+  numbered_arrows_lead(arrows, items, arrows_of(comparisons, :all))
+  numbered_arrows_lead(both_ways(arrows), items, both_ways(arrows_of(comparisons, :all)))
 }
 
 proof fn numbered_arrows_lead<Item: Key + Copy + Owned>(

@@ -2,30 +2,46 @@
 
 part of bradleyterry
 
-// Whether `from` ever beat `to`, or tied with it.
+// Whether `from` ever beat `to`, or tied with it, in a result that `steps` allows.
 spec fn beat_or_tied<Item: Key + Copy + Owned>(
   comparisons: [Comparison<Item>],
   from: Item,
   to: Item,
+  steps: Steps,
 ) -> Bool {
-  any c in comparisons { c.has_arrow(from, to) }
+  any c in comparisons { c.has_arrow(from, to, steps) }
 }
 
-spec fn Comparison.has_arrow<Item: Key + Copy + Owned>(self, from: Item, to: Item) -> Bool {
-  @count > 0
-    and ((@first == from and @second == to and @outcome != :second_won)
-      or (@second == from and @first == to and @outcome != :first_won))
+spec fn Comparison.has_arrow<Item: Key + Copy + Owned>(
+  self,
+  from: Item,
+  to: Item,
+  steps: Steps,
+) -> Bool {
+  (@first == from and @second == to and @has_arrow_from_first(steps))
+    or (@second == from and @first == to and @has_arrow_from_second(steps))
 }
 
-spec fn arrows_of<Item: Key + Copy + Owned>(comparisons: [Comparison<Item>]) -> [(Item, Item)] {
+spec fn Comparison.has_arrow_from_first<Item: Key + Copy + Owned>(self, steps: Steps) -> Bool {
+  @count > 0 and @outcome != :second_won and not (@is_ordered and steps == :not_from_first)
+}
+
+spec fn Comparison.has_arrow_from_second<Item: Key + Copy + Owned>(self, steps: Steps) -> Bool {
+  @count > 0 and @outcome != :first_won and not (@is_ordered and steps == :not_from_second)
+}
+
+spec fn arrows_of<Item: Key + Copy + Owned>(
+  comparisons: [Comparison<Item>],
+  steps: Steps,
+) -> [(Item, Item)] {
   opaque
 
   claim every a: Item {
-    every b: Item { result.has((a, b)) == beat_or_tied(comparisons, a, b) }
+    every b: Item { result.has((a, b)) == beat_or_tied(comparisons, a, b, steps) }
   }
 
-  comparisons.filter(c => c.count > 0 and c.outcome != :second_won).map(c => (c.first, c.second))
-    + comparisons.filter(c => c.count > 0 and c.outcome != :first_won).map(c => (c.second, c.first))
+  comparisons.filter(c => c.has_arrow_from_first(steps)).map(c => (c.first, c.second))
+    + comparisons.filter(c => c.has_arrow_from_second(steps)).map(c => (c.second, c.first))
 }
 
 // Whether a chain of wins and ties leads from one item to another.
@@ -34,7 +50,7 @@ spec fn wins_lead<Item: Key + Copy + Owned>(
   from: Item,
   to: Item,
 ) -> Bool {
-  leads_to(arrows_of(comparisons), from, to)
+  leads_to(arrows_of(comparisons, :all), from, to)
 }
 
 spec fn are_on_one_scale<Item: Key + Copy + Owned>(
@@ -74,7 +90,7 @@ spec fn are_linked<Item: Key + Copy + Owned>(
   one: Item,
   other: Item,
 ) -> Bool {
-  connects(arrows_of(comparisons), one, other)
+  connects(arrows_of(comparisons, :all), one, other)
 }
 
 // Where a standing is in a ranking's pools.
@@ -140,12 +156,23 @@ spec fn Lead.follows_chains<Item: Key + Copy + Owned>(
   }
 }
 
+// If the order advantage was left out, a verdict needs a chain that owes nothing to going first,
+// and one that owes nothing to going second.
+spec fn Ranking.may_call_stronger(self, stronger: Item, weaker: Item) -> Bool {
+  if @order_advantage is :confounded | :unbounded {
+    leads_to(arrows_of(@input, :not_from_first), stronger, weaker)
+      and leads_to(arrows_of(@input, :not_from_second), stronger, weaker)
+  } else {
+    true
+  }
+}
+
 // Whether this is the verdict that the lead calls for.
-spec fn Verdict.is_due(self, lead: Lead) -> Bool {
+spec fn Verdict.is_due(self, lead: Lead, may_be_better: Bool, may_be_worse: Bool) -> Bool {
   match lead {
     :estimated(Estimate { value, standard_error }) => (self == :better)
-        == (value > 2.0 * standard_error)
-      and (self == :worse) == (value < -(2.0 * standard_error))
+        == (may_be_better and value > 2.0 * standard_error)
+      and (self == :worse) == (may_be_worse and value < -(2.0 * standard_error))
     :above | :below | :undecided | :unlinked => self == :unclear
   }
 }

@@ -2,6 +2,9 @@
 
 pub type Count = Int where it >= 0
 
+// Which wins and ties a chain may step along. A result with no order serves for all three.
+pub type Steps = all | not_from_first | not_from_second
+
 pub data Matchup {
   first: Size,
   second: Size,
