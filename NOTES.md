@@ -30,6 +30,7 @@
 13. No item is called better or worse than my control unless its lead is more than two standard errors
     from 0.
 14. If A is better when B is the control, B is worse when A is the control.
+15. If every result has the control going second, no item is called better or worse.
 
 ## Other rules
 - A comparison with a count of 0 names its items, and doesn't link them.
@@ -45,7 +46,7 @@
 - Asking for halves changes nothing if there's no tie with a count over 0. Otherwise `ties` is
   `:halves_as_asked`, and it isn't a concern, even if the results would have forced halves.
 - An order advantage that the results don't determine is left out, and reported. So a lead that only
-  comes from going first can look real, and just `concerns` and `order_advantage` warn of it.
+  comes from going first can look real in a table or from `lead`. Only a verdict is checked for that.
 - All the pools share one order advantage and one tie term, so one pool can change another's ranking.
   Fit pools separately if they shouldn't.
 - If the results would limit either the order advantage or the tie term but not both at once, the
@@ -71,5 +72,3 @@
 - The list against a control has every other item, so it's never empty. The control's pool comes first,
   as the ranking lists it, and then the other pools do. Where no chain of wins leads between two items,
   their order says nothing about strength.
-- A verdict doesn't look at `concerns`. If the order advantage was left out, a lead over the control
-  includes whatever came from going first.

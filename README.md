@@ -133,8 +133,12 @@ errors above 0, `:worse` if it's more than two below, and otherwise `:unclear`.
   and get more results: `suggestions` offers [links and joins](#what-to-compare-next) first.
 - **The order is the ranking's,** also for items that share a rank, except that unlinked items come
   last. Where an undecided or unlinked item is listed says nothing about how it compares with the control.
-- **Check `concerns` too.** If an order advantage couldn't be fitted, as when the control always went
-  second, a lead that only comes from going first can be called better.
+- **If the order advantage was left out** because the results don't determine it, better and worse also
+  need two chains of wins and ties from the stronger of the two items to the weaker. In one, no step
+  starts from the item that went first, and in the other, none starts from the item that went second. A
+  result with no order serves for both. Without them the row is unclear, and keeps its numbers. So if the
+  control went second in every result, no item is better or worse. **A lead that passes may still owe
+  something to the order.**
 
 ## What to compare next
 Fit, ask for a round of pairs, add their results, and fit again:
@@ -256,8 +260,10 @@ pools and tiers aren't proved, and `fit` would panic if they were wrong.
   and for nothing else, with that item's exact tally. An item in the control's tier gets the number that
   `lead` gives, and any other gets the right reason for having none.
 - A row is better exactly when its lead is a number that's more than two standard errors above 0, and
-  worse exactly when it's more than two below. A is better with B as the control exactly when B is
-  worse with A as the control.
+  worse exactly when it's more than two below, so long as it has the two chains that a left-out order
+  advantage calls for. A is better with B as the control exactly when B is worse with A as the control.
+- If the control went second in every result and the order advantage was left out, no item is better or
+  worse. That such results leave it out wherever there's a lead is only tested.
 - No suggestion pairs an item with itself, repeats a pair either way round, or names an unavailable or
   unknown item. Neither `limit` nor `max_appearances` is exceeded, and the list is shorter than `limit`
   only if it has paired every two items that are still free.

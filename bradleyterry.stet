@@ -12,6 +12,7 @@ import ./fitting/links { Links }
 import ./fitting/matchups { Matchup, Merger, Steps }
 import ./fitting/model { ByOutcome, Pairing, Parameters, Sample, Term }
 import ./fitting/newton { Solution }
+import ./fitting/order_check { Cleared, OrderCheck }
 import ./fitting/support { Cycles, OrderSupport, TieSupport }
 import ./planning/filling
 import ./planning/history { History }
@@ -125,7 +126,7 @@ fn fit_within<Item: Key + Copy + Owned>(
   links = Links.new(items.size, matchups)
   largest_tier = links.largest_tier_size()
   proof {
-    numbers_keep_chains(items, comparisons, numbered, links.arrows)
+    numbers_keep_chains(items, comparisons, numbered, links.arrows, :all)
     tier_sizes_follow_chains(items, links, comparisons, max_tier_size)
     tier_sizes_follow_chains(items, links, comparisons, largest_tier - 1)
     tier_sizes_follow_chains(items, links, comparisons, largest_tier)
@@ -152,6 +153,14 @@ fn fit_within<Item: Key + Copy + Owned>(
     tallies_stay_exact(pools, items, links, comparisons)
   }
 
+  order_check = if order_support is :confounded | :unbounded {
+    check = OrderCheck.new(items.size, matchups)
+    proof check_follows_input(check, items, comparisons, numbered)
+    some(check)
+  } else {
+    none
+  }
+
   Ranking {
     pools,
     order_advantage: order_advantage_of(solution, order_support),
@@ -160,6 +169,7 @@ fn fit_within<Item: Key + Copy + Owned>(
     comparisons: numbered,
     links,
     solution,
+    order_check,
     input: proof_only(comparisons),
   }
 }
@@ -176,7 +186,9 @@ fn numbered_by<Item: Key + Copy + Owned>(
 fn merged(comparisons: [Comparison<Int>]) -> List<Matchup> {
   claim every a: Int {
     every b: Int {
-      result.any(m => m.has_arrow(a, b)) == beat_or_tied(comparisons, a, b, :all)
+      every steps: Steps {
+        result.any(m => m.has_arrow(a, b, steps)) == beat_or_tied(comparisons, a, b, steps)
+      }
     }
   }
 
@@ -184,7 +196,9 @@ fn merged(comparisons: [Comparison<Int>]) -> List<Matchup> {
   for at, comparison in comparisons {
     invariant every a: Int {
       every b: Int {
-        merger.has_arrow(a, b) == beat_or_tied(comparisons[..at], a, b, :all)
+        every steps: Steps {
+          merger.has_arrow(a, b, steps) == beat_or_tied(comparisons[..at], a, b, steps)
+        }
       }
     }
 

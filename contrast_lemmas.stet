@@ -2,6 +2,18 @@
 
 part of bradleyterry
 
+// The viewpoint says of each number what the input's chains say of its item.
+spec fn Ranking.has_viewpoint(self, viewpoint: Viewpoint) -> Bool {
+  0 <= viewpoint.control < @items.size and every number, tier in @links.tier_of {
+    (item, control) = (@items.key_at(number), @items.key_at(viewpoint.control))
+    (leads, trails) = (wins_lead(@input, item, control), wins_lead(@input, control, item))
+    viewpoint.above.has(tier) == (leads and not trails)
+      and viewpoint.below.has(tier) == (trails and not leads)
+      and viewpoint.may_be_better(number) == @may_call_stronger(item, control)
+      and viewpoint.may_be_worse(number) == @may_call_stronger(control, item)
+  }
+}
+
 proof fn has_place<Item: Key + Copy + Owned>(pools: [Pool<Item>], item: Item) {
   claim pools.any(p => p.tiers.any(t => t.standings.any(s => s.item == item)))
     == any place: Place { place.holds(pools, item) }

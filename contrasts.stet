@@ -19,13 +19,16 @@ pub type Lead =
   | unlinked
 
 // An item is better or worse only if its lead is a number that's more than two standard errors from
-// 0. `unclear` doesn't mean equal.
+// 0. If the order advantage was left out, chains of wins and ties must also bear that out, both
+// without going first and without going second. `unclear` doesn't mean equal.
 pub type Verdict = better | worse | unclear
 
-fn Lead.verdict(self) -> Verdict {
+fn Lead.verdict(self, may_be_better: Bool, may_be_worse: Bool) -> Verdict {
   :estimated(lead) = self else return :unclear
   margin = 2.0 * lead.standard_error
-  if lead.value > margin { :better } else if lead.value < -margin { :worse } else { :unclear }
+  if may_be_better and lead.value > margin { return :better }
+  if may_be_worse and lead.value < -margin { return :worse }
+  :unclear
 }
 
 // Compares every other item with `control`, or returns none if that isn't in the ranking.
@@ -64,7 +67,7 @@ pub fn Ranking.against(self, control: Item) -> List<Contrast<Item>>? {
     }
   }
 
-  viewpoint = Viewpoint.new(@links, try @items.position(control))
+  viewpoint = @viewpoint(try @items.position(control))
   var contrasts =
     items_in(@pools).filter(item => item != control).map(item => @contrast(item, viewpoint))
   contrasts.sort_by(contrast => contrast.lead is :unlinked)
@@ -83,18 +86,46 @@ fn items_in<Item: Key + Copy + Owned>(pools: [Pool<Item>]) -> List<Item> {
 }
 
 fn Ranking.contrast(self, item: Item, viewpoint: Viewpoint) -> Contrast<Item> {
+  proved require @has_viewpoint(viewpoint)
+
+  spec control = @items.key_at(viewpoint.control)
+
+  claim result.item == item, result.lead.follows_chains(@input, item, control)
+  claim result.verdict.is_due(
+    result.lead,
+    @may_call_stronger(item, control),
+    @may_call_stronger(control, item),
+  )
+
   number = @items.position(item) else panic("it was tallied")
   lead = @lead_over(viewpoint, number)
-  Contrast { item, tally: @items.value_at(number), lead, verdict: lead.verdict() }
+  verdict = lead.verdict(viewpoint.may_be_better(number), viewpoint.may_be_worse(number))
+  Contrast { item, tally: @items.value_at(number), lead, verdict }
 }
 
 // The control's number, and the tiers above and below its own. Finding those once keeps a long
-// chain of tiers from being searched again for each item.
-type Viewpoint { control: Int, above: Set<Int>, below: Set<Int> }
+// chain of tiers from being searched again for each item. `cleared` is none if the order needs no
+// check.
+type Viewpoint { control: Int, above: Set<Int>, below: Set<Int>, cleared: Cleared? }
 
-fn Viewpoint.new(links: Links, control: Int) -> Viewpoint {
-  tier = links.tier_of[control]
-  Viewpoint { control, above: links.tiers_above(tier), below: links.tiers_below(tier) }
+fn Ranking.viewpoint(self, control: Int) -> Viewpoint {
+  claim result.control == control, @has_viewpoint(result)
+
+  tier = @links.tier_of[control]
+  Viewpoint {
+    control,
+    above: @links.tiers_above(tier),
+    below: @links.tiers_below(tier),
+    cleared: @order_check.map(check => check.against(control)),
+  }
+}
+
+fn Viewpoint.may_be_better(self, number: Int) -> Bool {
+  if @cleared is some(cleared) { cleared.stronger.has(number) } else { true }
+}
+
+fn Viewpoint.may_be_worse(self, number: Int) -> Bool {
+  if @cleared is some(cleared) { cleared.weaker.has(number) } else { true }
 }
 
 fn Ranking.lead_over(self, viewpoint: Viewpoint, number: Int) -> Lead {

@@ -12,6 +12,7 @@ pub type Ranking<Item: Key + Copy + Owned> {
   comparisons: List<Comparison<Int>>,
   links: Links,
   solution: Solution,
+  order_check: OrderCheck?,
   // What was passed to `fit`.
   input: ProofOnly<List<Comparison<Item>>>,
 }
@@ -25,10 +26,13 @@ pub type Ranking<Item: Key + Copy + Owned> {
     }
   }
   // These tie the private fields to the input.
-  claim is_numbering(@comparisons, @items, @input), has_same_chains(@links.arrows, @items, @input)
+  claim is_numbering(@comparisons, @items, @input)
+  claim has_same_chains(@links.arrows, @items, @input, :all)
   claim every item: Item { @items.has(item) == is_named(item, @input) }
   claim every item, tally in @items { is_exact(tally, item, @input) }
   claim is_arranged(@pools, @items, @links)
+  claim (@order_check is not none) == (@order_advantage is :confounded | :unbounded)
+  claim if @order_check is some(check) { is_check_of(check, @items, @input) }
 
 // Items that are linked by chains of comparisons. Its tiers are listed from the top level down.
 pub data Pool<Item: Owned> { tiers: List<Tier<Item>> }

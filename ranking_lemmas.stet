@@ -123,11 +123,13 @@ spec fn has_same_chains<Item: Key + Copy + Owned>(
   arrows: [(Int, Int)],
   items: Map<Item, Tally>,
   comparisons: [Comparison<Item>],
+  steps: Steps,
 ) -> Bool {
+  named = arrows_of(comparisons, steps)
   every a in 0..items.size {
     every b in 0..items.size {
-      leads_to(arrows, a, b) == wins_lead(comparisons, items.key_at(a), items.key_at(b))
-        and connects(arrows, a, b) == are_linked(comparisons, items.key_at(a), items.key_at(b))
+      leads_to(arrows, a, b) == leads_to(named, items.key_at(a), items.key_at(b))
+        and connects(arrows, a, b) == connects(named, items.key_at(a), items.key_at(b))
     }
   }
 }
@@ -150,41 +152,42 @@ proof fn numbers_keep_chains<Item: Key + Copy + Owned>(
   comparisons: [Comparison<Item>],
   numbered: [Comparison<Int>],
   arrows: [(Int, Int)],
+  steps: Steps,
 ) {
   require chains.fit_in_ints(arrows)
   require is_numbering(numbered, items, comparisons)
   require every a: Int {
-    every b: Int { arrows.has((a, b)) == beat_or_tied(numbered, a, b, :all) }
+    every b: Int { arrows.has((a, b)) == beat_or_tied(numbered, a, b, steps) }
   }
 
-  claim has_same_chains(arrows, items, comparisons)
+  claim has_same_chains(arrows, items, comparisons, steps)
 
   // Each arrow comes from one comparison. An importer's proof needs all of these steps.
   prove every (a, b) in arrows {
     0 <= a < items.size
       and 0 <= b < items.size
-      and beat_or_tied(comparisons, items.key_at(a), items.key_at(b), :all)
+      and beat_or_tied(comparisons, items.key_at(a), items.key_at(b), steps)
   } by {
-    prove beat_or_tied(numbered, a, b, :all)
-    at = numbered.find_where(c => c.has_arrow(a, b, :all)) else 0
-    prove numbered[at].has_arrow(a, b, :all)
+    prove beat_or_tied(numbered, a, b, steps)
+    at = numbered.find_where(c => c.has_arrow(a, b, steps)) else 0
+    prove numbered[at].has_arrow(a, b, steps)
     prove items.key_at(numbered[at].first) == comparisons[at].first
     prove items.key_at(numbered[at].second) == comparisons[at].second
-    prove comparisons[at].has_arrow(items.key_at(a), items.key_at(b), :all)
+    prove comparisons[at].has_arrow(items.key_at(a), items.key_at(b), steps)
   }
 
-  prove every (from, to) in arrows_of(comparisons, :all) {
+  prove every (from, to) in arrows_of(comparisons, steps) {
     items.position(from) is some(a) and items.position(to) is some(b) and arrows.has((a, b))
   } by {
-    prove beat_or_tied(comparisons, from, to, :all)
-    at = comparisons.find_where(c => c.has_arrow(from, to, :all)) else 0
-    prove numbered[at].has_arrow(items.position(from) else 0, items.position(to) else 0, :all)
+    prove beat_or_tied(comparisons, from, to, steps)
+    at = comparisons.find_where(c => c.has_arrow(from, to, steps)) else 0
+    prove numbered[at].has_arrow(items.position(from) else 0, items.position(to) else 0, steps)
   }
 
-  prove are_numbered(arrows, items, arrows_of(comparisons, :all))
+  prove are_numbered(arrows, items, arrows_of(comparisons, steps))
 
-  numbered_arrows_lead(arrows, items, arrows_of(comparisons, :all))
-  numbered_arrows_lead(both_ways(arrows), items, both_ways(arrows_of(comparisons, :all)))
+  numbered_arrows_lead(arrows, items, arrows_of(comparisons, steps))
+  numbered_arrows_lead(both_ways(arrows), items, both_ways(arrows_of(comparisons, steps)))
 }
 
 proof fn numbered_arrows_lead<Item: Key + Copy + Owned>(
@@ -211,13 +214,45 @@ proof fn numbered_arrows_lead<Item: Key + Copy + Owned>(
   })
 }
 
+spec fn is_check_of<Item: Key + Copy + Owned>(
+  check: OrderCheck,
+  items: Map<Item, Tally>,
+  comparisons: [Comparison<Item>],
+) -> Bool {
+  has_same_chains(check.not_from_first.forward.pairs, items, comparisons, :not_from_first)
+    and has_same_chains(check.not_from_second.forward.pairs, items, comparisons, :not_from_second)
+}
+
+proof fn check_follows_input<Item: Key + Copy + Owned>(
+  check: OrderCheck,
+  items: Map<Item, Tally>,
+  comparisons: [Comparison<Item>],
+  numbered: [Comparison<Int>],
+) {
+  spec one = check.not_from_first.forward.pairs
+  spec other = check.not_from_second.forward.pairs
+
+  require is_numbering(numbered, items, comparisons)
+  require every a: Int {
+    every b: Int {
+      one.has((a, b)) == beat_or_tied(numbered, a, b, :not_from_first)
+        and other.has((a, b)) == beat_or_tied(numbered, a, b, :not_from_second)
+    }
+  }
+
+  claim is_check_of(check, items, comparisons)
+
+  numbers_keep_chains(items, comparisons, numbered, one, :not_from_first)
+  numbers_keep_chains(items, comparisons, numbered, other, :not_from_second)
+}
+
 proof fn places_follow_chains<Item: Key + Copy + Owned>(
   pools: [Pool<Item>],
   items: Map<Item, Tally>,
   links: Links,
   comparisons: [Comparison<Item>],
 ) {
-  require is_arranged(pools, items, links), has_same_chains(links.arrows, items, comparisons)
+  require is_arranged(pools, items, links), has_same_chains(links.arrows, items, comparisons, :all)
   claim follows_chains(pools, comparisons)
 
   places_follow_numbers(pools, items, links)
@@ -230,7 +265,7 @@ proof fn tier_sizes_follow_chains<Item: Key + Copy + Owned>(
   comparisons: [Comparison<Item>],
   limit: Int,
 ) {
-  require items.size == links.tier_of.size, has_same_chains(links.arrows, items, comparisons)
+  require items.size == links.tier_of.size, has_same_chains(links.arrows, items, comparisons, :all)
   require every item: Item { items.has(item) == is_named(item, comparisons) }
   claim if limit >= 0 {
     has_tier_over(comparisons, limit) == links.tiers.any(numbers => numbers.size > limit)

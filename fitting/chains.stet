@@ -108,6 +108,17 @@ pub fn Routes.new(item_count: Size, pairs: [(Int, Int)]) -> Routes {
   }
 }
 
+pub fn Routes.reached_from(self, from: Int) -> Set<Int> { @forward.reached_from(from) }
+
+// Everything that a chain leads from, including `to` itself.
+pub fn Routes.leading_to(self, to: Int) -> Set<Int> {
+  claim every from: Int { result.has(from) == leads_to(@forward.pairs, from, to) }
+
+  proof reverses(@forward.pairs, @backward.pairs)
+  proof reverses(@backward.pairs, @forward.pairs)
+  @backward.reached_from(to)
+}
+
 // Searches from both ends until they meet. Each turn goes to the end that will then have done less
 // work, so that an item with a crowd of arrows is left until nothing else will do.
 pub fn Routes.lead(self, from: Int, to: Int) -> Bool {

@@ -11,7 +11,7 @@ part link_lemmas
 import graph { Graph }
 import ./chains { Arrows, Routes, both_ways, connects, flipped, leads_to }
 import ./groups { are_chained, grouped, is_chained, is_grouping }
-import ./matchups { Matchup }
+import ./matchups { Matchup, are_arrows_of, arrows_of }
 
 // Tiers are numbered from the top level down.
 pub type Links {
@@ -59,13 +59,9 @@ pub type Relation = same_tier | above | below | undecided | unlinked
 
 pub fn Links.new(item_count: Size, matchups: [Matchup]) -> Links {
   claim result.tier_of.size == item_count
-  claim every a: Int {
-    every b: Int {
-      result.arrows.has((a, b)) == matchups.any(m => m.has_arrow(a, b))
-    }
-  }
+  claim are_arrows_of(result.arrows, matchups, :all)
 
-  arrows = arrows_of(matchups)
+  arrows = arrows_of(matchups, :all)
   proposal = propose(Arrows.new(item_count, arrows).graph)
   checked(item_count, arrows, proposal) else panic("the pools or tiers don't follow the results")
 }
@@ -109,9 +105,7 @@ pub fn Links.tiers_above(self, tier: Int) -> Set<Int> {
     }
   }
 
-  proof chains.reverses(@beaten.forward.pairs, @beaten.backward.pairs)
-  proof chains.reverses(@beaten.backward.pairs, @beaten.forward.pairs)
-  @beaten.backward.reached_from(tier).difference(Set.of([tier]))
+  @beaten.leading_to(tier).difference(Set.of([tier]))
 }
 
 // The other tiers to which a chain of wins leads from this one.
@@ -124,21 +118,7 @@ pub fn Links.tiers_below(self, tier: Int) -> Set<Int> {
     }
   }
 
-  @beaten.forward.reached_from(tier).difference(Set.of([tier]))
-}
-
-fn arrows_of(matchups: [Matchup]) -> List<(Int, Int)> {
-  claim every a: Int {
-    every b: Int { result.has((a, b)) == matchups.any(m => m.has_arrow(a, b)) }
-  }
-
-  var arrows = List<(Int, Int)>()
-  for matchup in matchups {
-    if matchup.first_wins + matchup.ties > 0 { arrows.push((matchup.first, matchup.second)) }
-    if matchup.second_wins + matchup.ties > 0 { arrows.push((matchup.second, matchup.first)) }
-  }
-
-  arrows
+  @beaten.reached_from(tier).difference(Set.of([tier]))
 }
 
 // Pools and tiers that haven't been checked yet. The lists are those of `Links`.

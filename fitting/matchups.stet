@@ -16,18 +16,46 @@ pub data Matchup {
 
 pub fn Matchup.count(self) -> Int { @first_wins + @second_wins + @ties }
 
-// Whether this has a win of `from` over `to`, or a tie between them.
-pub spec fn Matchup.has_arrow(self, from: Int, to: Int) -> Bool {
-  (@first == from and @second == to and @first_wins + @ties > 0)
-    or (@second == from and @first == to and @second_wins + @ties > 0)
+fn Matchup.has_arrow_from_first(self, steps: Steps) -> Bool {
+  (@first_wins > 0 or @ties > 0) and not (@is_ordered and steps == :not_from_first)
+}
+
+fn Matchup.has_arrow_from_second(self, steps: Steps) -> Bool {
+  (@second_wins > 0 or @ties > 0) and not (@is_ordered and steps == :not_from_second)
+}
+
+// Whether this has a win of `from` over `to`, or a tie between them, that `steps` allows.
+pub spec fn Matchup.has_arrow(self, from: Int, to: Int, steps: Steps) -> Bool {
+  (@first == from and @second == to and @has_arrow_from_first(steps))
+    or (@second == from and @first == to and @has_arrow_from_second(steps))
+}
+
+pub spec fn are_arrows_of(arrows: [(Int, Int)], matchups: [Matchup], steps: Steps) -> Bool {
+  every a: Int {
+    every b: Int {
+      arrows.has((a, b)) == matchups.any(m => m.has_arrow(a, b, steps))
+    }
+  }
+}
+
+pub fn arrows_of(matchups: [Matchup], steps: Steps) -> List<(Int, Int)> {
+  claim are_arrows_of(result, matchups, steps)
+
+  var arrows = List<(Int, Int)>()
+  for matchup in matchups {
+    if matchup.has_arrow_from_first(steps) { arrows.push((matchup.first, matchup.second)) }
+    if matchup.has_arrow_from_second(steps) { arrows.push((matchup.second, matchup.first)) }
+  }
+
+  arrows
 }
 
 // Adds up the results of matchups that have the same items on the same terms.
 pub type Merger { merged: Map<(Size, Size, Bool), Matchup> = Map() }
-  claim every key, matchup in @merged { key.0 == matchup.first and key.1 == matchup.second }
+  claim every key, matchup in @merged { key == (matchup.first, matchup.second, matchup.is_ordered) }
 
-pub spec fn Merger.has_arrow(self, from: Int, to: Int) -> Bool {
-  any _, matchup in @merged { matchup.has_arrow(from, to) }
+pub spec fn Merger.has_arrow(self, from: Int, to: Int, steps: Steps) -> Bool {
+  any _, matchup in @merged { matchup.has_arrow(from, to, steps) }
 }
 
 pub fn Merger.new() -> Merger { Merger {} }
@@ -35,7 +63,10 @@ pub fn Merger.new() -> Merger { Merger {} }
 pub fn Merger.add(edit self, matchup: Matchup) {
   claim every a: Int {
     every b: Int {
-      @has_arrow(a, b) == ((old self).has_arrow(a, b) or matchup.has_arrow(a, b))
+      every steps: Steps {
+        @has_arrow(a, b, steps)
+          == ((old self).has_arrow(a, b, steps) or matchup.has_arrow(a, b, steps))
+      }
     }
   }
 
