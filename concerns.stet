@@ -17,6 +17,10 @@ pub type Concern =
   // `pools[pool].tiers[tier].standings[row]` has its tier's largest standard error, which is
   // over 10. That item needs more results.
   | barely_known(pool: Int, tier: Int, row: Int)
+  // The items at these two rows of `pools[pool].tiers[tier].standings` fit badly, and worst of
+  // their tier: in their n results together, the score is more than 2.5 × √n from what the ranking
+  // expects. `row` is the earlier.
+  | poor_fit(pool: Int, tier: Int, row: Int, other_row: Int)
 
 Concern is Shown {
   fn text(self) -> Text {
@@ -31,6 +35,9 @@ Concern is Shown {
       :ties_counted_as_halves => "the results put no limit on ties, so each counts as half a win"
       :barely_known(pool, tier, row) =>
         "pools[{pool}].tiers[{tier}].standings[{row}] has a standard error over {max_error}"
+      :poor_fit(pool, tier, row, other_row) =>
+        "the results between standings[{row}] and standings[{other_row}] of "
+          + "pools[{pool}].tiers[{tier}] are far from what the ranking expects"
     }
   }
 }

@@ -79,6 +79,8 @@ test "any tier with an error over 10 has one concern, which leads to its largest
   for edit c in comparisons { c.count = [u32(1), 1000, 1, 1_000_000][Int(c.count) % 4] }
   ranking = fit(comparisons, ties_as_halves: ties_as_halves)
   var listed = ranking.concerns()
+  while listed.last() is some(:poor_fit(_, _, _, _)) { _ = listed.pop() }
+
   for pool_at, pool in reverse ranking.pools {
     for tier_at, tier in reverse pool.tiers {
       errors = tier.standings.filter_map(standing => standing.strength?.standard_error)
