@@ -31,6 +31,7 @@
     from 0.
 14. If A is better when B is the control, B is worse when A is the control.
 15. If every result has the control going second, no item is called better or worse.
+16. If there's no concern, no pair fits badly.
 
 ## Other rules
 - A comparison with a count of 0 names its items, and doesn't link them.
@@ -60,7 +61,9 @@
   be the most likely one. The search doesn't go on where the likelihood is flat to 13 decimal places,
   so one more loss can move a lead with an error over 10,000 either way.
 - Each tier that has an error over 10 gets one concern, which leads to the item with the largest, or
-  to any of those that share it. These come after the other concerns, in the order of the tiers.
+  to any of those that share it. These come in the order of the tiers, and only poor fits follow them.
+- A pair's gap divided by √n counts as 2.5 if it's within 1e-9 of that, so that rounding raises no
+  concern for three items that each beat the next 25 times.
 - Surprises are listed one for each comparison, by the chance of its outcome happening once. Equal
   chances keep the input's order, and a run of chances that are each within one part in a billion of
   the next counts as equal. A chance that's too small for a float is given as 0, and is still listed

@@ -54,7 +54,7 @@ unlinked sets of drinks. Build it with `stet build demo/main.stet -o tmp/demo`, 
 | `tallies(comparisons)` | Each item's wins, losses and ties, with no fit. |
 | `ranking.pools` | Pools of tiers of standings. A standing has an item, its rank, its strength and its tally. |
 | `ranking.single_table()` | The standings, if all the items are in one tier. |
-| `ranking.concerns()` | What keeps the results from supporting one ranking in the full model, and each tier in which a strength is barely known. |
+| `ranking.concerns()` | What keeps the results from supporting one ranking in the full model, and each tier in which a strength is barely known or a pair fits badly. |
 | `ranking.order_advantage` | What coming first adds to a strength, or why that wasn't fitted. |
 | `ranking.ties` | The chance of a tie between equals, or why that wasn't fitted: `:no_ties`, `:counted_as_halves` if the results forced that, or `:halves_as_asked`. |
 | `ranking.predict(a, b)` | The chances of a win, a loss and a tie, or why there are none. With `is_ordered: true`, `a` comes first. |
@@ -78,6 +78,13 @@ unlinked sets of drinks. Build it with `stet build demo/main.stet -o tmp/demo`, 
 - A strength is **barely known** if its error is over 10, and one such item can inflate the errors of
   its whole tier. `concerns` then lists `:barely_known(pool, tier, row)` once for that tier. The item
   with the largest error is `ranking.pools[pool].tiers[tier].standings[row]`, and it needs more results.
+- Two items of a tier **fit badly** if the score between them is more than 2.5 × √n from what the
+  ranking's chances expect, as when results go round in a circle. The score is one item's wins plus half
+  its ties, over all their n results together, in any order. `concerns` then ends with one
+  `:poor_fit(pool, tier, row, other_row)` for each such tier, in the order of the tiers. Those two rows
+  of its standings are the pair with the largest gap divided by √n. No number or verdict changes, so
+  treat that tier's with care. **Pairs that seldom met can't raise this concern,** since a gap is at
+  most n. It takes at least 7 results together, and 26 between items that are ranked as equals.
 - **Ties** follow Davidson's model: a win, a loss and a tie have chances in the ratio
   e^(x/2) : e^(-x/2) : ν. If the results put no limit on ν, as with just one win and one tie, each
   tie counts as half a win for both sides and gets no chance of its own.
@@ -139,6 +146,8 @@ errors above 0, `:worse` if it's more than two below, and otherwise `:unclear`.
   result with no order serves for both. Without them the row is unclear, and keeps its numbers. So if the
   control went second in every result, no item is better or worse. **A lead that passes may still owe
   something to the order.**
+- **Check `concerns` too.** If results go round in a circle, an item that mostly beat the control can
+  be called worse.
 
 ## What to compare next
 Fit, ask for a round of pairs, add their results, and fit again:
@@ -232,7 +241,8 @@ definitions.
 - If you ask for halves, `ties` is `:halves_as_asked` or `:no_ties`. If you don't, it's never
   `:halves_as_asked`. That the ties are then counted as it says is only tested.
 - `concerns` is empty exactly when there's one pool with one tier, no strength has an error over 10,
-  and the ranking reports neither a left-out order advantage nor forced halves.
+  the ranking reports neither a left-out order advantage nor forced halves, and no pair was found to
+  fit badly. Finding those is only tested.
 
 **Checked on every call of `fit`,** by a check that's proved to be enough. The searches that find the
 pools and tiers aren't proved, and `fit` would panic if they were wrong.
@@ -289,7 +299,8 @@ pools and tiers aren't proved, and `fit` would panic if they were wrong.
 - Asking for halves changes no number if there's no tie, or if the results force halves anyway.
 - Chances add up to 1. The surprises are the results that were predicted least, and equally likely
   ones keep the input's order.
-- Which concerns are listed, in what order, and which item each one leads to.
+- Which concerns are listed, in what order, and which items each one leads to. A tier has a poor fit
+  exactly when a plain sum over `predict`'s chances finds a pair that fits badly.
 - The order of the list against a control, and that no item is in it twice. It's quick for 2,000 rivals
   and for a chain of 200,000 tiers.
 - About 1 in 20 items that equal the control are called better or worse, in simulated tests with no tie

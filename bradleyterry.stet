@@ -10,6 +10,7 @@ import ./fitting/chains { both_ways, connects, leads_to }
 import ./fitting/groups
 import ./fitting/links { Links }
 import ./fitting/matchups { Matchup, Merger, Steps }
+import ./fitting/misfits { Misfit }
 import ./fitting/model { ByOutcome, Pairing, Parameters, Sample, Term }
 import ./fitting/newton { Solution }
 import ./fitting/order_check { Cleared, OrderCheck }
@@ -170,6 +171,7 @@ fn fit_within<Item: Key + Copy + Owned>(
     links,
     solution,
     order_check,
+    misfits: misfits.worst_of_each_tier(samples, solution.parameters, links),
     input: proof_only(comparisons),
   }
 }

@@ -49,7 +49,8 @@ pub fn Ranking.concerns(self) -> List<Concern> {
       and @pools[0].tiers.size <= 1
       and @order_advantage is :estimated(_) | :no_ordered_results
       and @ties is :estimated(_) | :no_ties | :halves_as_asked
-      and @pools[0].tiers.all(tier => not tier.standings.any(s => s.has_error_over(10.0))))
+      and @pools[0].tiers.all(tier => not tier.standings.any(s => s.has_error_over(10.0)))
+      and @misfits.is_empty())
 
   // A table that comes with no warning has no strength that's barely known.
   claim if result.is_empty() {
@@ -75,7 +76,20 @@ pub fn Ranking.concerns(self) -> List<Concern> {
   if @order_advantage is :confounded { concerns.push(:order_confounded) }
   if @order_advantage is :unbounded { concerns.push(:order_unbounded) }
   if @ties is :counted_as_halves { concerns.push(:ties_counted_as_halves) }
-  concerns + barely_known_in(@pools)
+  concerns + barely_known_in(@pools) + @misfits.map(misfit => @poor_fit(misfit))
+}
+
+fn Ranking.poor_fit(self, misfit: Misfit) -> Concern {
+  tier = @links.tier_of[misfit.one]
+  pool_at = @links.pool_of[tier]
+  tier_at = @links.pools[pool_at].partition_point(earlier => earlier < tier)
+  standings = @pools[pool_at].tiers[tier_at].standings
+  (one, other) = (@row_in(standings, misfit.one), @row_in(standings, misfit.other))
+  :poor_fit(pool_at, tier_at, min(one, other), max(one, other))
+}
+
+fn Ranking.row_in(self, standings: [Standing<Item>], number: Size) -> Int {
+  standings.find_where(s => s.item == @items.key_at(number)) else panic("it's in that tier")
 }
 
 // One concern for each tier that has a barely known strength.

@@ -13,6 +13,7 @@ pub type Ranking<Item: Key + Copy + Owned> {
   links: Links,
   solution: Solution,
   order_check: OrderCheck?,
+  misfits: List<Misfit>,
   // What was passed to `fit`.
   input: ProofOnly<List<Comparison<Item>>>,
 }

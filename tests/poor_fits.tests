@@ -1,6 +1,6 @@
 // The concern for two items whose results together are far from what the ranking expects.
 
-import bradleyterry { Comparison, Concern, Ranking, fit }
+import bradleyterry { Comparison, Concern, Ranking, fit, tie }
 import ./helpers { Drawn, comparisons_of, numbered_results, series }
 
 fn circle() -> List<Comparison<Text>> {
@@ -22,8 +22,9 @@ test "results that go round in a circle get one concern, which changes no number
 
 test "a circle is only a concern once its gaps are over the line" {
   (wins, count) = each((u32(24), 0), (u32(25), 0), (u32(26), 1))
-  ranking = fit(series("A", "C", wins, 0) + series("C", "B", wins, 0) + series("B", "A", wins, 0))
-  expect ranking.concerns().size == count
+  comparisons = series("A", "C", wins, 0) + series("C", "B", wins, 0) + series("B", "A", wins, 0)
+  expect fit(comparisons).concerns().size == count
+  expect fit(comparisons + [tie<Text>("A", "D")]).concerns().size == count
 }
 
 test "the concern says where to find the items" {
@@ -105,8 +106,10 @@ test "that holds when counts of 1 are mixed with counts in the billions" (
   expect_concerns_match(comparisons, ties_as_halves)
 }
 
-// The circle's gaps are exactly 2.5 × √n, whatever item 3 did.
-test "rounding doesn't push a gap over the line" {
-  (wins, losses) = (each(1..12), each(1..12))
-  expect fit(numbered_results("0>1*25 1>2*25 2>0*25 3>0*{wins} 0>3*{losses}")).concerns() == []
+// The circle's gaps are exactly 2.5 × √n, whatever item 0 did against the others.
+test "rounding doesn't push a gap over the line" (drawn: List<Drawn>, ties_as_halves: Bool) {
+  others = comparisons_of(drawn.first_items(6)).map(c => Comparison { ..c, count: 1 })
+  comparisons = numbered_results("0>7*25 7>8*25 8>0*25") + others
+  concerns = fit(comparisons, ties_as_halves: ties_as_halves).concerns()
+  expect concerns.all(concern => concern is not :poor_fit(_, _, _, _))
 }
