@@ -18,3 +18,23 @@ test "damping doesn't slow the search to a crawl" {
 
   expect fit_within(numbered_results(text), 100) succeeds
 }
+
+// A group could be anywhere in the lower half of a steep ladder. All its results are so one-sided
+// that they say next to nothing, however many there are.
+test "many results that say nothing don't slow the search to a crawl" (seed: u32) {
+  var rng = random.new(seed), comparisons = List<Comparison<Int>>()
+  size = rng.between(40, 100)
+  for item in 1..size {
+    comparisons.extend([win(item, item + 1, 1000), win(item + 1, item)])
+  }
+
+  group_size = rng.between(2, 40)
+  for at in 0..group_size {
+    comparisons.push(win(-at, -((at + 1) % group_size)))
+    for item in 1..size / 2 - 10 { comparisons.push(win(item, -at)) }
+
+    comparisons.push(win(-at, size))
+  }
+
+  expect fit_within(comparisons, 60) succeeds
+}
