@@ -8,10 +8,14 @@ import math
 import ./laplacian { Factor, Inverse, Laplacian }
 import ./links { Links }
 import ./model { Pairing, Parameters, Sample, Term }
+import ./sketch { Edge, Sketch }
 
 // This is added to each weight, or rounding alone could move an item that the results barely hold.
 // So a standard error stops growing at about a million, where it only says that nothing is known.
 const least_weight = 1e-13
+
+// Making a sketch takes about as long as this many passes of conjugate gradients.
+const sketch_passes = 100
 
 // What one sample says about the log-odds between each pair of its outcomes.
 type Weight { pairing: Pairing, first_second: F64, first_tie: F64, second_tie: F64 }
@@ -104,9 +108,39 @@ pub fn Information.solve_roughly(
   max_passes = (factoring_work / F64(200 * (@weights.size + @item_count))).to_int_clamped(0)
   if max_passes == 0 { return none }
 
+  // The diagonal is a good enough guide if the items are all well linked to each other.
   diagonal = @diagonal()
+  solution = @conjugate_gradients(target, min(max_passes, sketch_passes), residual => {
+    divided(residual, diagonal, terms)
+  })
+
+  if solution is not none or max_passes <= sketch_passes { return solution }
+
+  // It's no guide to long chains, or to groups that the results barely hold together.
+  sketch = @sketch()
+  @conjugate_gradients(target, max_passes - sketch_passes, residual => Parameters {
+    ..divided(residual, diagonal, terms),
+    strengths: sketch.solve(residual.strengths),
+  })
+}
+
+fn Information.sketch(self) -> Sketch {
+  Sketch.new(@item_count, @weights.map(weight => Edge {
+    one: weight.pairing.first,
+    other: weight.pairing.second,
+    weight: weight.of_lead(),
+  }))
+}
+
+// `guess` is the preconditioner. The nearer it comes to solving the matrix, the fewer the passes.
+fn Information.conjugate_gradients(
+  self,
+  target: Parameters,
+  max_passes: Int,
+  guess: fn(Parameters) -> Parameters,
+) -> Parameters? {
   var solution = Parameters.zeros(@item_count), residual = copy target
-  var direction = divided(residual, diagonal, terms), remaining = residual.dot(direction)
+  var direction = guess(residual), remaining = residual.dot(direction)
   goal = remaining * 1e-12
   for _ in 0..max_passes {
     if remaining <= goal { return solution }
@@ -116,7 +150,7 @@ pub fn Information.solve_roughly(
     solution.add_scaled(direction, remaining / curvature)
     residual.add_scaled(product, -remaining / curvature)
 
-    var next = divided(residual, diagonal, terms)
+    var next = guess(residual)
     next_remaining = residual.dot(next)
     next.add_scaled(direction, next_remaining / remaining)
     (direction, remaining) = (next, next_remaining)
