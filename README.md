@@ -207,6 +207,10 @@ that's in proportion to the input.
 - **Memory adds up over tiers,** and so does time. The limit is on one tier, and not on a pool or the
   whole input, so ten tiers of 10,000 items aren't refused, and need 8 to 10 GB.
 
+The results of a sort, with a few wild upsets, take about 2 s for 3,000 items and 6 s for 5,000. That's
+up to twice as long as the same pairs with winners by coin toss. For 1,000 items or fewer it can be
+about ten times as long, but is well under a second.
+
 Counts in the billions that contradict each other slow the search: 10,000 small pools of those took
 up to 45 s, and 6 s with no count over a million.
 
@@ -313,6 +317,8 @@ pools and tiers aren't proved, and `fit` would panic if they were wrong.
 - A full round for 200,000 items is quick. In 40 simulated runs of the essays, at least half end with
   a single table, and at least 90% of the strengths in the largest tiers are within two errors of the
   truth.
+- Drawn sorts of 2,000 items, with upsets and barely known groups, take at most ten times as long as
+  their coin tosses, and each item is expected to score what it did.
 - The search settles on 155,000 random inputs that mix counts of 1 with counts in the billions, with
   and without asking for halves, and finds the known leads of 100 ladders of up to 500 steps. But
   `:did_not_converge` isn't ruled out. Every fit is also checked as it runs: it's only returned once

@@ -12,7 +12,7 @@ import ./sketch { Edge, Sketch }
 
 // This is added to each weight, or rounding alone could move an item that the results barely hold.
 // So a standard error stops growing at about a million, where it only says that nothing is known.
-const least_weight = 1e-13
+pub const least_weight = 1e-13
 
 // Making a sketch takes about as long as this many passes of conjugate gradients.
 const sketch_passes = 100
@@ -41,23 +41,30 @@ pub type Information { item_count: Size, weights: List<Weight> }
 
 // With a `damping` of 0, this is the true matrix. Otherwise each weight grows with the pull on it,
 // so that at a damping of 1, a step changes a lead by little more than 10 plus its own size.
-pub fn Information.new(parameters: Parameters, samples: [Sample], damping: F64) -> Information {
+// `floor` is added to each weight.
+pub fn Information.new(
+  parameters: Parameters,
+  samples: [Sample],
+  damping: F64,
+  floor: F64 = least_weight,
+) -> Information {
   weights = samples.map(sample => {
     chance = parameters.chances(sample.pairing)
     (count, pulls) = (sample.counts.total(), sample.pulls(chance))
     stiffness = damping / (10.0 + parameters.lead(sample.pairing).abs())
     Weight {
       pairing: sample.pairing,
-      first_second: count * chance.first * chance.second + padding(pulls.first_second, stiffness),
-      first_tie: count * chance.first * chance.tie + padding(pulls.first_tie, stiffness),
-      second_tie: count * chance.second * chance.tie + padding(pulls.second_tie, stiffness),
+      first_second: count * chance.first * chance.second
+        + padding(pulls.first_second, stiffness, floor),
+      first_tie: count * chance.first * chance.tie + padding(pulls.first_tie, stiffness, floor),
+      second_tie: count * chance.second * chance.tie + padding(pulls.second_tie, stiffness, floor),
     }
   })
 
   Information { item_count: parameters.strengths.size, weights }
 }
 
-fn padding(pull: F64, stiffness: F64) -> F64 { least_weight + stiffness * pull.abs() }
+fn padding(pull: F64, stiffness: F64, floor: F64) -> F64 { floor + stiffness * pull.abs() }
 
 fn Information.times(self, direction: Parameters) -> Parameters {
   var product = Parameters.zeros(@item_count)

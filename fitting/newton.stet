@@ -1,7 +1,7 @@
 // Finds the most likely parameters by Newton's method. The log-likelihood is concave, so any peak
 // is the highest.
 
-import ./information { Covariance, Information }
+import ./information { Covariance, Information, least_weight }
 import ./links { Links }
 import ./model { Parameters, Sample, Term }
 
@@ -17,7 +17,8 @@ pub fn most_likely(samples: [Sample], links: Links, terms: [Term], max_steps: Si
   var damping = 1.0, seems_settled = false
   for _ in 0..max_steps {
     gradient = parameters.gradient(samples)
-    information = Information.new(parameters, samples, damping)
+    floor = weight_floor(samples.size, is_closing_in: damping == 0.0 and not seems_settled)
+    information = Information.new(parameters, samples, damping, floor)
 
     // Only an exact solve can confirm the peak, and its factors also give the covariance.
     rough_step = if seems_settled {
@@ -51,6 +52,13 @@ pub fn most_likely(samples: [Sample], links: Links, terms: [Term], max_steps: Si
   }
 
   none
+}
+
+// A group that's barely held may have thousands of results that say nothing, and their least
+// weights together would slow it to a crawl. So the steps that close in on the peak share one among
+// them all.
+fn weight_floor(sample_count: Size, is_closing_in: Bool) -> F64 {
+  if is_closing_in { least_weight / F64(sample_count) } else { least_weight }
 }
 
 // Far from the peak, a plain step can throw an item with few results a long way off, and still gain
