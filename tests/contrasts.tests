@@ -127,3 +127,18 @@ test "wins in both orders earn a verdict, also at the end of a chain" {
   expect report(fit(comparisons + series("B", "A", 6, 6)))
     == "A 1.9459 ± 0.4781 better, B 1.9459 ± 0.7496 better"
 }
+
+test "the most lopsided items are unmeasured, and aren't among the close calls" {
+  ranking = fit(
+    series("X", "Y", 3, 1)
+      + series("A", "C", 30, 0)
+      + series("B", "C", 29, 1)
+      + series("D", "C", 5, 5)
+      + series("E", "C", 0, 30)
+      + series("F", "E", 1, 0)
+  )
+  expect report(ranking)
+    == "A above unmeasured, F undecided unmeasured, B 3.3673 ± 1.0171 better, "
+      + "D 0.0000 ± 0.6325 unclear, E below unmeasured, X unlinked unmeasured, "
+      + "Y unlinked unmeasured"
+}
