@@ -20,8 +20,9 @@ pub type Lead =
 
 // An item is better or worse only if its lead is a number that's more than two standard errors from
 // 0. If the order advantage was left out, chains of wins and ties must also bear that out, both
-// without going first and without going second. `unclear` doesn't mean equal.
-pub type Verdict = better | worse | unclear
+// without going first and without going second. Any other number is `unclear`, which doesn't mean
+// equal. A lead that isn't a number is `unmeasured`.
+pub type Verdict = better | worse | unclear | unmeasured
 
 fn Lead.verdict(self, may_be_better: Bool, may_be_worse: Bool) -> Verdict {
   :estimated(lead) = self else return :unclear

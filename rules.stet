@@ -173,6 +173,7 @@ spec fn Verdict.is_due(self, lead: Lead, may_be_better: Bool, may_be_worse: Bool
     :estimated(Estimate { value, standard_error }) => (self == :better)
         == (may_be_better and value > 2.0 * standard_error)
       and (self == :worse) == (may_be_worse and value < -(2.0 * standard_error))
-    :above | :below | :undecided | :unlinked => self == :unclear
+      and self != :unmeasured
+    :above | :below | :undecided | :unlinked => self == :unmeasured
   }
 }

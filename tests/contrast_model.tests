@@ -38,7 +38,7 @@ fn plain_verdict(
   item: Int,
   control: Int,
 ) -> Verdict {
-  estimate = ranking.lead(item, control) else return :unclear
+  estimate = ranking.lead(item, control) else return :unmeasured
   if estimate.value.abs() / estimate.standard_error <= 2.0 { return :unclear }
   (stronger, weaker) = if estimate.value > 0.0 { (item, control) } else { (control, item) }
   if ranking.order_advantage is :confounded | :unbounded

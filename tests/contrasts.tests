@@ -85,20 +85,21 @@ test "a lead is on equal terms" {
 test "an item that never lost or never won is listed in its place, with no number" {
   count: u32 = each(1, 30)
   ranking = fit(series("D", "C", 0, count) + series("B", "C", 30, 10) + series("A", "C", count, 0))
-  expect report(ranking) == "A above unclear, B 1.0986 ± 0.3651 better, D below unclear"
-  expect report(ranking, "A") == "B below unclear, C below unclear, D below unclear"
+  expect report(ranking) == "A above unmeasured, B 1.0986 ± 0.3651 better, D below unmeasured"
+  expect report(ranking, "A") == "B below unmeasured, C below unmeasured, D below unmeasured"
   expect tally_in_row(ranking, "A") == Tally { wins: count }
 }
 
 test "a level alone doesn't put an item above or below the control" {
   expect report(fit(results("A>B B>D C>D")), "C")
-    == "A undecided unclear, B undecided unclear, D below unclear"
+    == "A undecided unmeasured, B undecided unmeasured, D below unmeasured"
 }
 
 test "unlinked items come last, with no number, however strong they are in their own pool" {
   ranking = fit(series("X", "Y", 90, 1) + series("A", "C", 10, 30) + series("N", "C", 0, 0))
   expect report(ranking)
-    == "A -1.0986 ± 0.3651 worse, X unlinked unclear, Y unlinked unclear, N unlinked unclear"
+    == "A -1.0986 ± 0.3651 worse, X unlinked unmeasured, Y unlinked unmeasured, "
+      + "N unlinked unmeasured"
 }
 
 // The wins and losses of `first` against `second`, in that order.
