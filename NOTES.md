@@ -1,11 +1,7 @@
 # Notes
 
 ## Open questions
-- What should the list against a control say of an item outside the control's tier? The ticket gives
-  every row a lead, but rules 1 and 2 forbid one there, and rule 13 then forbids better or worse. For
-  now the item is listed, with the reason in place of a number, and is unclear. So one that went 30–0
-  against the control is `:above` and unclear, just like one that went 1–0. Should it have a verdict of
-  its own? And should unlinked items, which now come last, be left out?
+None.
 
 ## Rules that must always hold
 1. Items with no chain of comparisons between them are never ranked against each other.

@@ -124,17 +124,18 @@ fn main() {
 }
 ```
 ```text
-honey, 3–0: in a higher tier, unclear
+honey, 3–0: in a higher tier, unmeasured
 mint, 30–10: 1.10 ± 0.37, better
 lemon, 12–8: 0.41 ± 0.46, unclear
 ```
 A row's `tally` is over all your results. Its `lead` is on equal terms, with neither going first, and is
 negative if the control is stronger. Its `verdict` is `:better` if the lead is more than two standard
-errors above 0, `:worse` if it's more than two below, and otherwise `:unclear`.
+errors above 0, `:worse` if it's more than two below, and otherwise `:unclear`. If the lead isn't a
+number, the verdict is `:unmeasured`.
 - **Unclear doesn't mean equal.** It means that the results so far can't tell.
 - **Each verdict is made alone.** So among many items that are really no different from the control,
   about 1 in 20 will be called better or worse by chance.
-- **Only an item in the control's tier has a number for its lead,** so any other is unclear, even at
+- **Only an item in the control's tier has a number for its lead,** so any other is unmeasured, even at
   30–0. Its lead is `:above` or `:below` if a chain of wins leads just one way, `:undecided` if none
   leads either way, and `:unlinked` if no chain of comparisons links the two. Show that in your report,
   and get more results: `suggestions` offers [links and joins](#what-to-compare-next) first.
@@ -276,6 +277,7 @@ pools and tiers aren't proved, and `fit` would panic if they were wrong.
 - A row is better exactly when its lead is a number that's more than two standard errors above 0, and
   worse exactly when it's more than two below, so long as it has the two chains that a left-out order
   advantage calls for. A is better with B as the control exactly when B is worse with A as the control.
+- A row is unmeasured exactly when its lead isn't a number.
 - If the control went second in every result and the order advantage was left out, no item is better or
   worse. That such results leave it out wherever there's a lead is only tested.
 - No suggestion pairs an item with itself, repeats a pair either way round, or names an unavailable or

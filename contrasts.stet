@@ -25,7 +25,7 @@ pub type Lead =
 pub type Verdict = better | worse | unclear | unmeasured
 
 fn Lead.verdict(self, may_be_better: Bool, may_be_worse: Bool) -> Verdict {
-  :estimated(lead) = self else return :unclear
+  :estimated(lead) = self else return :unmeasured
   margin = 2.0 * lead.standard_error
   if may_be_better and lead.value > margin { return :better }
   if may_be_worse and lead.value < -margin { return :worse }
