@@ -95,3 +95,36 @@ test "the main tier offers the same item for as long as it's free" {
   expect either_way(ranking.suggestions(10)) == "join AU, join BW"
   expect either_way(ranking.suggestions(3, max_appearances: 2)) == "join AU, join AW, fill UW"
 }
+
+test "a join moves on once its items have met twice, and the next tier gets its turn" {
+  var comparisons =
+    series("A", "B", 3, 1) + series("B", "D", 3, 1) + [win<Text>("U", "A"), win("D", "Z")]
+  var played = List<Suggestion<Text>>()
+  for _ in 0..11 {
+    s = fit(comparisons).suggestions(1)[0]
+    is_first_above = s.first == "U" or s.second == "Z"
+    comparisons.push(if is_first_above { win(s.first, s.second) } else { win(s.second, s.first) })
+    played.push(s)
+  }
+
+  expect either_way(played)
+    == "join AU, join BU, join BU, join DU, join DU, join DZ, join BZ, join BZ, join AZ, join AZ, "
+      + "fill UZ"
+}
+
+test "a tier with no partner left gets no join, and its items stay free" {
+  ranking = fit([
+    win<Text>("D", "B", 18),
+    win("E", "A", 6),
+    win("E", "C", 6),
+    win("C", "A", 6),
+    win("D", "C"),
+  ])
+
+  expect either_way(ranking.suggestions(2)) is "join CD, fill AB" | "join CD, fill BE"
+}
+
+test "an item that one tier passes over is still the next tier's partner" {
+  ranking = fit(ladder_of_three() + [win("U", "A", 2), win("W", "C")])
+  expect either_way(ranking.suggestions(10)) == "join BU, join AW"
+}
