@@ -93,6 +93,19 @@ spec fn are_linked<Item: Key + Copy + Owned>(
   connects(arrows_of(comparisons, :all), one, other)
 }
 
+// How many results the two have together, in any order.
+spec fn times_met<Item: Key + Copy + Owned>(
+  comparisons: [Comparison<Item>],
+  one: Item,
+  other: Item,
+) -> Int {
+  comparisons.sum(c => if c.is_between(one, other) { Int(c.count) } else { 0 })
+}
+
+spec fn Comparison.is_between<Item: Key + Copy + Owned>(self, one: Item, other: Item) -> Bool {
+  (@first == one and @second == other) or (@first == other and @second == one)
+}
+
 // Where a standing is in a ranking's pools.
 spec data Place { pool: Int, tier: Int, row: Int }
 

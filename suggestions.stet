@@ -57,6 +57,10 @@ pub fn Ranking.suggestions(
     }
   }
 
+  claim every s in result {
+    if s.reason == :join { times_met(@input, s.first, s.second) < 2 }
+  }
+
   // The list only stops short when every two items that are still free have been paired.
   claim result.size == limit or every a: Item {
     every b: Item {

@@ -38,6 +38,10 @@ fn Model.total(self, is_counted: fn(Comparison<Int>) -> Bool) -> Int {
 
 fn Model.results(self, item: Int) -> Int { @total(c => c.first == item or c.second == item) }
 
+fn Model.times_met(self, one: Int, other: Int) -> Int {
+  @total(c => [one, other].has(c.first) and [one, other].has(c.second))
+}
+
 fn Model.balance(self, item: Int) -> Int {
   @total(c => c.is_ordered and c.first == item)
     + @earlier.count(s => s.first == item)
@@ -53,13 +57,22 @@ fn Model.links(self) -> List<(Int, Int)> {
   })
 }
 
-fn Model.joins(self, upper: Tier<Int>, lower: Tier<Int>) -> List<(Int, Int)> {
-  if not has_chain(@comparisons, upper.standings[0].item, lower.standings[0].item) { return [] }
-  uppers = upper.standings.filter(s => @free().has(s.item))
-  lowers = lower.standings.filter(s => @free().has(s.item))
-  lowest = uppers.filter(s => uppers.all(other => other.rank <= s.rank))
-  highest = lowers.filter(s => lowers.all(other => other.rank >= s.rank))
-  lowest.flat_map(one => highest.map(other => (one.item, other.item)))
+fn Model.joins(self, tier: Tier<Int>, main: Tier<Int>) -> List<(Int, Int)> {
+  is_above = has_chain(@comparisons, tier.standings[0].item, main.standings[0].item)
+  is_below = has_chain(@comparisons, main.standings[0].item, tier.standings[0].item)
+  if not is_above and not is_below { return [] }
+  at_end(tier, @free(), is_top: is_below).flat_map(one => {
+    fresh = @free().filter(other => @times_met(one, other) < 2)
+    at_end(main, fresh, is_top: is_above).map(other => (one, other))
+  })
+}
+
+// The highest or the lowest ranked of the tier's items that are `allowed`.
+fn at_end(tier: Tier<Int>, allowed: [Int], is_top: Bool) -> List<Int> {
+  standings = tier.standings.filter(s => allowed.has(s.item))
+  ranks = standings.map(s => s.rank)
+  rank = if is_top { ranks.min() } else { ranks.max() }
+  standings.filter(s => s.rank == rank).map(s => s.item)
 }
 
 fn Model.partners(self, one: Int) -> List<Int> {
@@ -71,10 +84,7 @@ fn Model.partners(self, one: Int) -> List<Int> {
 fn Model.fills(self) -> List<(Int, Int)> {
   with_partners = @free().filter(item => not @partners(item).is_empty())
   least(with_partners, item => @results(item) + @appearances(item)).flat_map(one => {
-    least_met = least(
-      @partners(one),
-      other => @total(c => [one, other].has(c.first) and [one, other].has(c.second)),
-    )
+    least_met = least(@partners(one), other => @times_met(one, other))
     least(least_met, item => @results(item) + @appearances(item)).map(other => (one, other))
   })
 }
@@ -102,9 +112,7 @@ fn expect_follows_rules(comparisons: [Comparison<Int>], max_appearances: Size, u
     main_at = pool.tiers.find_where(tier => tier.standings.size == largest) else panic("it's empty")
     main = pool.tiers[main_at]
     for at, tier in pool.tiers {
-      if at != main_at {
-        _ = model.follow(:join, model.joins(tier, main) + model.joins(main, tier))
-      }
+      if at != main_at { _ = model.follow(:join, model.joins(tier, main)) }
     }
   }
 
@@ -169,5 +177,21 @@ test "any outcome of a link joins two pools, and an upset or a tie in a join joi
         expect fit(comparisons + [result]).lead(upper, lower) is not none
       }
     }
+  }
+}
+
+test "if the upper item always wins, no join comes up more than twice, and so they run out" (
+  seed: u32,
+) {
+  var rng = random.new(seed), played = Map<(Int, Int), Int>()
+  var comparisons = scattered(edit rng)
+  loop {
+    [s] = fit(comparisons).suggestions(1) else panic("two items are free")
+    if s.reason == :fill { return }
+    is_first_above = has_chain(comparisons, s.first, s.second)
+    (upper, lower) = if is_first_above { (s.first, s.second) } else { (s.second, s.first) }
+    comparisons.push(win(upper, lower))
+    played.increment((upper, lower))
+    expect played.values().all(times => times <= 2)
   }
 }
