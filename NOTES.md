@@ -28,6 +28,7 @@ None.
 14. If A is better when B is the control, B is worse when A is the control.
 15. If every result has the control going second, no item is called better or worse.
 16. If there's no concern, no pair fits badly.
+17. No join pairs two items that have already met twice or more.
 
 ## Other rules
 - A comparison with a count of 0 names its items, and doesn't link them.

@@ -177,9 +177,11 @@ limit.
    that no chain of results and earlier suggestions links it to. That repeats while it can. Any outcome
    makes two pools one.
 2. **`:join`** gives one pair to each tier that a chain of wins puts above or below its pool's main
-   tier, if both have a free item. The main tier is the largest, or the first listed among equals. The
-   pair is the lowest ranked free item of the upper tier, and the highest ranked of the lower. A win
-   or a tie for the lower item puts the two in one tier.
+   tier. The main tier is the largest, or the first listed among equals. A tier above it offers its
+   lowest ranked free item, whose partner is the highest ranked of the main tier's free items that it has
+   met fewer than twice. For a tier below, the ends are swapped. If there's no such pair, the tier gets
+   no join in this list, and its items stay free. A win or a tie for the lower item puts the two in one
+   tier.
 3. **`:fill`** pairs the free item with the fewest results with the free item that it has met least,
    and among those the one with the fewest results. Each earlier suggestion counts as a result here.
    That repeats until every two free items have been paired.
@@ -285,7 +287,7 @@ pools and tiers aren't proved, and `fit` would panic if they were wrong.
   only if it has paired every two items that are still free.
 - The two items of a link are in different pools, and any result between them would make those one. A
   join's items have a chain just one way, and a win or a tie for the lower would put them in one tier.
-  Which pairs are chosen, and which item goes first, is only tested.
+  They have met fewer than twice. Which pairs are chosen, and which item goes first, is only tested.
 
 **Only tested:**
 - A tier's exact level, and the order in which pools, tiers of one level and items are listed. Pools,

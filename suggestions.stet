@@ -73,7 +73,8 @@ pub fn Ranking.suggestions(
   }
 
   numbers = Set.of(unavailable.filter_map(item => @items.position(item)))
-  round = @plan(Request { limit, max_appearances, unavailable: numbers })
+  past = @history()
+  round = @plan(Request { limit, max_appearances, unavailable: numbers }, past)
   listed: List<Suggestion<Item>> = round.pairs.map(pair => Suggestion {
     first: @items.key_at(pair.first),
     second: @items.key_at(pair.second),
@@ -115,20 +116,38 @@ pub fn Ranking.suggestions(
   listed
 }
 
-fn Ranking.plan(self, request: Request) -> Round {
+fn Ranking.history(self) -> History {
+  claim every a in 0..@items.size {
+    every b in 0..@items.size {
+      result.times_met(a, b) == times_met(@input, @items.key_at(a), @items.key_at(b))
+    }
+  }
+
+  var past = History.new(@items.size)
+  for at, comparison in @comparisons {
+    invariant every a in 0..@items.size {
+      every b in 0..@items.size {
+        past.times_met(a, b) == times_met(@input[..at], @items.key_at(a), @items.key_at(b))
+      }
+    }
+
+    past.add(as_matchup(comparison))
+  }
+
+  past
+}
+
+fn Ranking.plan(self, request: Request, past: History) -> Round {
   claim identical(result.request, request), result.appearances.size == @items.size
   claim every pair in result.pairs {
-    linking.is_link(pair, @links) or joining.is_join(pair, @links) or pair.reason == :fill
+    linking.is_link(pair, @links) or joining.is_join(pair, @links, past) or pair.reason == :fill
   }
 
   claim result.is_complete()
 
-  var past = History.new(@items.size)
-  for comparison in @comparisons { past.add(as_matchup(comparison)) }
-
   var round = Round.new(request, past.balances), rng = random.new(past.seed)
   linking.link_pools(edit round, @links, past, edit rng)
-  joining.join_tiers(edit round, @links, @ranks(), edit rng)
+  joining.join_tiers(edit round, @links, past, @ranks(), edit rng)
   filling.fill(edit round, past, edit rng)
   round
 }

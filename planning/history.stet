@@ -18,6 +18,13 @@ pub fn History.new(item_count: Size) -> History {
 }
 
 pub fn History.add(edit self, matchup: Matchup) {
+  claim every a: Int {
+    every b: Int {
+      is_theirs = unordered(a, b) == unordered(matchup.first, matchup.second)
+      @times_met(a, b) == (old self).times_met(a, b) + if is_theirs { matchup.count() } else { 0 }
+    }
+  }
+
   Matchup { first, second, is_ordered, first_wins, second_wins, ties } = matchup
   count = matchup.count()
   @results[first] += count

@@ -3,12 +3,18 @@
 import random { Rng }
 import ../fitting/chains { leads_to }
 import ../fitting/links { Links }
+import ./history { History }
 import ./linking { is_link }
 import ./rounds { Pair, Round }
 import ./urn { Urn }
 
-pub spec fn is_join(pair: Pair, links: Links) -> Bool {
+// Two items that have met this often get no more joins. Otherwise one that can't lose would take
+// every round.
+const max_meetings = 2
+
+pub spec fn is_join(pair: Pair, links: Links, past: History) -> Bool {
   pair.reason == :join
+    and past.times_met(pair.first, pair.second) < max_meetings
     and leads_to(links.arrows, pair.first, pair.second)
       != leads_to(links.arrows, pair.second, pair.first)
 }
@@ -23,25 +29,33 @@ spec fn tier_of(item: Int, links: Links) -> Int { links.tier_of.get(item) else 0
 spec fn pool_of(item: Int, links: Links) -> Int { links.pool_of.get(tier_of(item, links)) else 0 }
 
 // `ranks` has each item's rank in its tier.
-pub fn join_tiers(edit round: Round, links: Links, ranks: [Int], edit rng: Rng) {
+pub fn join_tiers(edit round: Round, links: Links, past: History, ranks: [Int], edit rng: Rng) {
   proved require every pair in round.pairs { is_link(pair, links) }
   require round.appearances.size == links.tier_of.size
   claim round.has_terms_of(old round)
-  claim every pair in round.pairs { is_link(pair, links) or is_join(pair, links) }
+  claim every pair in round.pairs { is_link(pair, links) or is_join(pair, links, past) }
 
   for pool, tiers in links.pools {
     // A pool has no pair inside it until its turn comes.
     invariant every pair in round.pairs { is_before(pair, links, pool) }
 
-    if tiers.size > 1 { join_pool(edit round, pool, links, ranks, edit rng) }
+    if tiers.size > 1 { join_pool(edit round, pool, links, past, ranks, edit rng) }
   }
 }
 
-fn join_pool(edit round: Round, pool: Int, links: Links, ranks: [Int], edit rng: Rng) {
+fn join_pool(
+  edit round: Round,
+  pool: Int,
+  links: Links,
+  past: History,
+  ranks: [Int],
+  edit rng: Rng,
+) {
   proved require every pair in round.pairs { is_before(pair, links, pool) }
   claim round.has_terms_of(old round)
   claim every pair in round.pairs {
-    (old round).pairs.has(pair) or (is_join(pair, links) and pool_of(pair.first, links) == pool)
+    (old round).pairs.has(pair)
+      or (is_join(pair, links, past) and pool_of(pair.first, links) == pool)
   }
 
   tiers = links.pools[pool]
@@ -53,7 +67,8 @@ fn join_pool(edit round: Round, pool: Int, links: Links, ranks: [Int], edit rng:
     invariant round.has_terms_of(old round)
     invariant main_top.is_from(links.tiers[main]) and main_bottom.is_from(links.tiers[main])
     invariant every pair in round.pairs {
-      (old round).pairs.has(pair) or (is_join(pair, links) and pool_of(pair.first, links) == pool)
+      (old round).pairs.has(pair)
+        or (is_join(pair, links, past) and pool_of(pair.first, links) == pool)
     }
 
     // No pair inside this pool has an item of a tier that's still to come.
@@ -71,8 +86,11 @@ fn join_pool(edit round: Round, pool: Int, links: Links, ranks: [Int], edit rng:
     // Each tier offers the end that faces the other.
     var outsiders = Lineup.new(links.tiers[tier], if is_above { :bottom } else { :top }, ranks)
     edit insiders = if is_above { main_top } else { main_bottom }
-    outsider = outsiders.next_free(round, ranks, edit rng) else continue
-    insider = insiders.next_free(round, ranks, edit rng) else continue
+    outsider = outsiders.next_free(round, ranks, edit rng, _ => true) else continue
+    insider = insiders.next_free(round, ranks, edit rng, item => {
+      past.times_met(outsider, item) < max_meetings
+    }) else continue
+
     prove links.tier_of[outsider] == tier and links.tier_of[insider] == main and tier != main
     prove pool_of(outsider, links) == pool and pool_of(insider, links) == pool
     prove leads_to(links.arrows, outsider, insider) != leads_to(links.arrows, insider, outsider)
@@ -102,9 +120,19 @@ fn Lineup.new(items: [Int], end: End, ranks: [Int]) -> Lineup {
   Lineup { end, waiting: Urn.of(items, item => end.score(ranks[item])) }
 }
 
-// The free item that's nearest the end. It keeps its place until it's found not to be free.
-fn Lineup.next_free(edit self, round: Round, ranks: [Int], edit rng: Rng) -> Int? {
-  claim if result is some(item) { round.is_free(item) and (old @waiting).has(item) }
+// The free, wanted item that's nearest the end. Each keeps its place until it's found not to be
+// free.
+fn Lineup.next_free(
+  edit self,
+  round: Round,
+  ranks: [Int],
+  edit rng: Rng,
+  is_wanted: fn(Int) -> Bool,
+) -> Int? {
+  claim if result is some(item) {
+    round.is_free(item) and is_wanted(item) and (old @waiting).has(item)
+  }
+
   claim every item: Int {
     if @waiting.has(item) { (old @waiting).has(item) }
   }
@@ -114,7 +142,7 @@ fn Lineup.next_free(edit self, round: Round, ranks: [Int], edit rng: Rng) -> Int
       if @waiting.has(left) { (old @waiting).has(left) }
     }
 
-    item = try @waiting.draw(edit rng)
+    item = try @waiting.draw_where(edit rng, Int.min_value(), is_wanted)
     if round.is_free(item) {
       @waiting.add(item, @end.score(ranks[item]))
       return item

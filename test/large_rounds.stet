@@ -36,19 +36,30 @@ fn full_rounds() {
 // In each of these, one item is paired with nearly all the others, and no two of those are level.
 fn rounds_with_busy_items() {
   pools = List.filled_by(size / 2, at => win(2 * at, 2 * at + 1, u32(at + 1)))
-  _ = ask("uneven pools", pools, [99_999, 100_000, 1], limit: size, max_appearances: size)
+  _ = ask("uneven pools", pools, [99_999, 1, 100_000], limit: size, max_appearances: size)
 
   veterans = List.filled_by(size - 2, at => win(at, at + 1, u32(1_000_000 + 5 * at)))
   _ = ask(
     "a newcomer",
     veterans + [win(0, -1)],
-    [0, 199_999, 200_001],
+    [0, 199_998, 200_002],
     limit: 2 * size,
     max_appearances: size,
   )
 }
 
+fn rounds_of_joins() {
+  pools = List.filled_by(size / 2, at => win(2 * at, 2 * at + 1))
+  _ = ask("even pools", pools, [99_999, 100_000, 1], limit: size, max_appearances: size)
+
+  // Each rival has to pass over the best item of the main tier.
+  main_tier = List.filled_by(999, at => at).flat_map(at => [win(at, at + 1, 2), win(at + 1, at)])
+  rivals = List.filled_by(size - 1000, at => win(1000 + at, 0, 2))
+  _ = ask("rivals", main_tier + rivals, [0, 199_000, 1000], limit: size, max_appearances: size)
+}
+
 fn main() {
   full_rounds()
+  rounds_of_joins()
   rounds_with_busy_items()
 }

@@ -27,8 +27,8 @@ test "a link favors neither winners nor early items, in whom it takes or who goe
 }
 
 test "a join takes any of the items that share a rank" {
-  expect_even(6, count => pair_of(fit(ring(3) + [tie(3, 4), win(0, 3, count)]).suggestions(1)[0]))
-  expect_even(6, count => pair_of(fit(ring(3) + [tie(3, 4), win(3, 0, count)]).suggestions(1)[0]))
+  expect_even(6, count => pair_of(fit(ring(3) + [tie(3, 4, count), win(0, 3)]).suggestions(1)[0]))
+  expect_even(6, count => pair_of(fit(ring(3) + [tie(3, 4, count), win(3, 0)]).suggestions(1)[0]))
 }
 
 test "a fill ignores strengths and the input's order" {
