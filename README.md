@@ -192,9 +192,14 @@ the results change. But the same input and request always give the same list, an
 the start of it. Asking changes nothing in the ranking.
 
 **Fills ignore strengths on purpose.** Pairing by strength throughout can double the spread of the
-strengths, and makes the errors far too small. **Joins do a little of that,** since they go by rank.
-In 600 simulated runs of 20 rounds among 200 essays, 78% ended with a single table, and 93% of the
-strengths were within two errors of the truth, where exact errors would give 95%.
+strengths, and makes the errors far too small. **Joins do some of that,** since they go by rank, and
+it shows most in the early rounds. This is from 600 simulated runs among 200 essays. It counts the
+strengths of each run's largest tier, and exact errors would put 95% within two errors of the truth.
+
+| Rounds | Strengths within two errors | With no joins | Runs with a single table | With no joins |
+|-|-|-|-|-|
+| 10 | 84% | 96% | 1% | 0% |
+| 20 | 93% | 96% | 84% | 2% |
 
 ## Size
 Standard errors take time in proportion to the cube of a tier's size, and memory in proportion to its
@@ -320,7 +325,7 @@ pools and tiers aren't proved, and `fit` would panic if they were wrong.
   of the joins isn't one of those: tiers take their turns as the ranking lists them.
 - A full round for 200,000 items is quick. In 40 simulated runs of the essays, at least half end with
   a single table, and at least 90% of the strengths in the largest tiers are within two errors of the
-  truth.
+  truth. After 10 rounds, at least 80% are.
 - Drawn sorts of 2,000 items, with upsets and barely known groups, take at most ten times as long as
   their coin tosses, and each item is expected to score what it did.
 - The search settles on 155,000 random inputs that mix counts of 1 with counts in the billions, with
