@@ -1,6 +1,6 @@
 // Asks how large fits compare with a control. Each list takes well under a second alone.
 
-import bradleyterry { Comparison, Contrast, fit, win }
+import bradleyterry { Comparison, Contrast, fit, in_order, win }
 
 fn ask(
   name: Str,
@@ -41,7 +41,22 @@ fn long_chain_is_right() -> Bool {
     and rows[control..].all(row => row.lead is :below)
 }
 
+// Each item beat the next in both orders, and only lost when it went second. So the order advantage
+// is left out, and each verdict needs two long chains.
+fn ordered_ladder_is_right() -> Bool {
+  (size, control) = (2000, 1000)
+  comparisons = List.filled_by(size - 1, item => item).flat_map(item => [
+    in_order(item, item + 1, :first_won, 20),
+    in_order(item + 1, item, :second_won, 15),
+    in_order(item + 1, item, :first_won, 5),
+  ])
+  rows = ask("an ordered ladder", comparisons, control, 1s)
+  rows[..control].all(row => row.verdict == :better)
+    and rows[control..].all(row => row.verdict == :worse)
+}
+
 fn main() {
+  if not ordered_ladder_is_right() { panic("the ordered ladder was listed wrongly") }
   if not equal_rivals_are_right() { panic("the equal rivals were listed wrongly") }
   if not long_chain_is_right() { panic("the chain was listed wrongly") }
 }
