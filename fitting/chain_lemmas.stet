@@ -1,4 +1,4 @@
-// Facts about chains, for the proofs to use.
+// Facts about chains, for the proofs to use. Each `unfold` shows where one rests on the definition.
 
 part of chains
 
