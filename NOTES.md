@@ -66,7 +66,8 @@ None.
   the next counts as equal. A chance that's too small for a float is given as 0, and is still listed
   in its right place. Wins over a lower tier, and ties that count as halves, are left out.
 - Links go by an item's real results. Only fills count earlier suggestions as results.
-- Among items that share a rank, a join chooses as if at random, and not as they're listed.
+- Among items that share a rank, a join chooses as if at random, and not as they're listed. The item
+  from outside the main tier is chosen first. If it has no partner, another of its rank isn't tried.
 - The suggestions' open choices are drawn from the results, and never from what the items are called.
   So two inputs that differ only in their items' names get the same list, under those names.
 - The list against a control has every other item, so it's never empty. The control's pool comes first,

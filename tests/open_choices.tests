@@ -31,6 +31,12 @@ test "a join takes any of the items that share a rank" {
   expect_even(6, count => pair_of(fit(ring(3) + [tie(3, 4, count), win(3, 0)]).suggestions(1)[0]))
 }
 
+test "a tier gets no join if the item that's drawn from it has no partner" {
+  expect_even(2, count => {
+    fit([tie(0, 1), tie(2, 3, count), win(0, 2, 2), win(1, 2, 2)]).suggestions(1)[0].reason
+  })
+}
+
 test "a fill ignores strengths and the input's order" {
   expect_even(12, count => {
     var comparisons = List<Comparison<Int>>()

@@ -57,11 +57,12 @@ fn Model.links(self) -> List<(Int, Int)> {
   })
 }
 
-fn Model.joins(self, tier: Tier<Int>, main: Tier<Int>) -> List<(Int, Int)> {
+// The pairs that are allowed for each item that the tier might offer.
+fn Model.joins(self, tier: Tier<Int>, main: Tier<Int>) -> List<List<(Int, Int)>> {
   is_above = has_chain(@comparisons, tier.standings[0].item, main.standings[0].item)
   is_below = has_chain(@comparisons, main.standings[0].item, tier.standings[0].item)
   if not is_above and not is_below { return [] }
-  at_end(tier, @free(), is_top: is_below).flat_map(one => {
+  at_end(tier, @free(), is_top: is_below).map(one => {
     fresh = @free().filter(other => @times_met(one, other) < 2)
     at_end(main, fresh, is_top: is_above).map(other => (one, other))
   })
@@ -101,6 +102,16 @@ fn Model.follow(edit self, reason: Reason, allowed: [(Int, Int)]) -> Bool {
   true
 }
 
+// A tier's item is chosen before its partner. So if one of those that share a rank has no partner,
+// the tier may get no join.
+fn Model.follow_join(edit self, choices: [List<(Int, Int)>]) {
+  allowed = choices.flat_map(pairs => pairs)
+  is_next = @listed.get(@earlier.size) is some(next)
+    and next.reason == :join
+    and (allowed.has((next.first, next.second)) or allowed.has((next.second, next.first)))
+  if is_next or not choices.any(pairs => pairs.is_empty()) { _ = @follow(:join, allowed) }
+}
+
 fn expect_follows_rules(comparisons: [Comparison<Int>], max_appearances: Size, unavailable: [Int]) {
   ranking = fit(comparisons)
   listed = ranking.suggestions(no_limit, max_appearances, unavailable)
@@ -112,7 +123,7 @@ fn expect_follows_rules(comparisons: [Comparison<Int>], max_appearances: Size, u
     main_at = pool.tiers.find_where(tier => tier.standings.size == largest) else panic("it's empty")
     main = pool.tiers[main_at]
     for at, tier in pool.tiers {
-      if at != main_at { _ = model.follow(:join, model.joins(tier, main)) }
+      if at != main_at { model.follow_join(model.joins(tier, main)) }
     }
   }
 
