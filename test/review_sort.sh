@@ -24,6 +24,6 @@ sorted(rng.sample(range(size), size), key=functools.cmp_to_key(judge))
 print(size - 1, 0)
 END
 
-stet build test/review_sort/main.stet -o "$scratch/check"
+stet build bench/review_sort.stet -o "$scratch/check"
 cd "$scratch"
 ./check

@@ -1,4 +1,4 @@
-// Checks the fit of what review_sort.sh wrote, which has a winner and a loser on each line.
+// Checks the fit of what test/review_sort.sh wrote, which has a winner and a loser on each line.
 
 import bradleyterry { fit, win }
 import io
