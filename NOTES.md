@@ -16,19 +16,15 @@ None.
 8. If I ask for halves and no result has an order, one more loss to an item of the same tier never
    raises the loser's lead over that item, apart from rounding. This is for leads with an error of up
    to 10,000.
-9. If `concerns` is empty, no strength has a standard error over 10.
-10. No suggestion pairs an item with itself, repeats a pair, or names an unavailable or unknown item,
-    and neither of my limits is ever exceeded.
-11. Any outcome of a link makes two pools one. A win or a tie for the lower item of a join puts the two
-    items in one tier.
-12. The list of suggestions is shorter than my limit only if no two free items are left that it hasn't
-    already paired.
-13. No item is called better or worse than my control unless its lead is more than two standard errors
-    from 0.
-14. If A is better when B is the control, B is worse when A is the control.
-15. If every result has the control going second, no item is called better or worse.
-16. If there's no concern, no pair fits badly.
-17. No join pairs two items that have already met twice or more.
+9. If `concerns` is empty, no strength has a standard error over 10, and no pair fits badly.
+10. No suggestion pairs an item with itself, repeats a pair, or names an unavailable or unknown item.
+    The list exceeds neither of my limits, and is shorter than I asked only if no two free items are
+    left that it hasn't already paired.
+11. Any outcome of a link makes two pools one. A join's items have met fewer than twice, and a win or a
+    tie for the lower one puts the two in one tier.
+12. No item is called better or worse than my control unless its lead is more than two standard errors
+    from 0, and none is if every result has the control going second.
+13. If A is better when B is the control, B is worse when A is the control.
 
 ## Other rules
 - A comparison with a count of 0 names its items, and doesn't link them.
@@ -36,13 +32,9 @@ None.
 - Pools are listed as they first appear in the input. So are tiers of one level, and items of one rank.
 - Strengths within 1e-9 of each other share a rank, as does a run of such strengths. The ranks after
   them are skipped, as in 1, 1, 3.
-- Unbeaten items that never met have separate tiers. If A and B each beat C, each gets a tier of its
-  own above C's, and neither is put above the other.
 - A win over a lower tier counts in the tallies, and not in any strength or the order advantage.
-- By default, ties follow Davidson's model. If the results have no most likely fit in it, each tie
-  counts as half a win for both sides, and the ranking says so.
-- Asking for halves changes nothing if there's no tie with a count over 0. Otherwise `ties` is
-  `:halves_as_asked`, and it isn't a concern, even if the results would have forced halves.
+- If I ask for halves and there's a tie with a count over 0, `ties` is `:halves_as_asked`. That isn't a
+  concern, even if the results would have forced halves.
 - An order advantage that the results don't determine is left out, and reported. So a lead that only
   comes from going first can look real in a table or from `lead`. Only a verdict is checked for that.
 - All the pools share one order advantage and one tie term, so one pool can change another's ranking.
@@ -52,24 +44,20 @@ None.
 - If no order advantage was fitted, `predict` gives the same chances whichever item comes first.
 - A standard error stops growing at about a million, where it only says that nothing is known. That's
   because each pairing adds 1e-13 to what's known, so errors in the thousands are already a little
-  small. One barely known item inflates the errors of its whole tier, since they're measured from the
-  tier's mean, but not those that `lead` gives for other pairs.
-- With errors of 100,000 or more, the search stops short of the peak, and such an item's rank may not
-  be the most likely one. The search doesn't go on where the likelihood is flat to 13 decimal places,
-  so one more loss can move a lead with an error over 10,000 either way.
-- Each tier that has an error over 10 gets one concern, which leads to the item with the largest, or
-  to any of those that share it. These come in the order of the tiers, and only poor fits follow them.
+  small.
+- A barely known item doesn't inflate the errors that `lead` gives for other pairs.
+- The search stops where the likelihood is flat to 13 decimal places, which can be short of the peak.
+  So one more loss can move a lead with an error over 10,000 either way.
+- If several items share a tier's largest error, its `:barely_known` concern leads to any of them.
+  Those concerns come in the order of the tiers, and only poor fits follow them.
 - A pair's gap divided by √n counts as 2.5 if it's within 1e-9 of that, so that rounding raises no
   concern for three items that each beat the next 25 times.
 - Surprises are listed one for each comparison, by the chance of its outcome happening once. Equal
   chances keep the input's order, and a run of chances that are each within one part in a billion of
   the next counts as equal. A chance that's too small for a float is given as 0, and is still listed
   in its right place. Wins over a lower tier, and ties that count as halves, are left out.
-- Links go by an item's real results. Only fills count earlier suggestions as results.
-- Among items that share a rank, a join chooses as if at random, and not as they're listed. The item
-  from outside the main tier is chosen first. If it has no partner, another of its rank isn't tried.
+- Links go by an item's real results, and don't count earlier suggestions among them.
+- Among items that share a rank, a join first chooses the one from outside the main tier. If that has
+  no partner, another of its rank isn't tried.
 - The suggestions' open choices are drawn from the results, and never from what the items are called.
   So two inputs that differ only in their items' names get the same list, under those names.
-- The list against a control has every other item, so it's never empty. The control's pool comes first,
-  as the ranking lists it, and then the other pools do. Where no chain of wins leads between two items,
-  their order says nothing about strength.
