@@ -10,8 +10,9 @@ import ./links { Links }
 import ./model { Pairing, Parameters, Sample, Term }
 import ./sketch { Edge, Sketch }
 
-// This is added to each weight, or rounding alone could move an item that the results barely hold.
-// So a standard error stops growing at about a million, where it only says that nothing is known.
+// The usual floor for the weights. Without one, rounding alone could move an item that the results
+// barely hold. The covariance always has this floor, so a standard error stops growing at about a
+// million, where it only says that nothing is known.
 pub const least_weight = 1e-13
 
 // Making a sketch takes about as long as this many passes of conjugate gradients.
@@ -39,14 +40,14 @@ fn beyond(change: F64, slack: F64) -> F64 { max(change.abs() - slack, 0.0) }
 
 pub type Information { item_count: Size, weights: List<Weight> }
 
-// With a `damping` of 0, this is the true matrix. Otherwise each weight grows with the pull on it,
-// so that at a damping of 1, a step changes a lead by little more than 10 plus its own size.
-// `floor` is added to each weight.
+// This is the true matrix with two additions. `floor` is added to each weight, and `damping` makes
+// each grow with the pull on it. At a damping of 1, a step changes a lead by little more than 10
+// plus its own size.
 pub fn Information.new(
   parameters: Parameters,
   samples: [Sample],
   damping: F64,
-  floor: F64 = least_weight,
+  floor: F64,
 ) -> Information {
   weights = samples.map(sample => {
     chance = parameters.chances(sample.pairing)

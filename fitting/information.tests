@@ -18,7 +18,7 @@ test "a rough solve gives the leads that an exact one does" {
   tiers = Links.new(601, matchups)
   samples = matchups.map(matchup => Sample.new(matchup, terms))
   start = Parameters.all_equal(601, samples)
-  information = Information.new(start, samples, 0.0)
+  information = Information.new(start, samples, 0.0, least_weight)
   gradient = start.gradient(samples)
 
   exact = information.factor(tiers, terms).solve(gradient)
@@ -38,8 +38,12 @@ test "a rough solve finds its way along a chain of groups that are barely linked
 
   samples = matchups.map(matchup => Sample.new(matchup, []))
   strengths = List.filled_by(size, item => 25.0 * F64(item / 10) + 3.0 * rng.normal())
-  information =
-    Information.new(Parameters { ..Parameters.all_equal(size, samples), strengths }, samples, 0.0)
+  information = Information.new(
+    Parameters { ..Parameters.all_equal(size, samples), strengths },
+    samples,
+    0.0,
+    least_weight,
+  )
   answer = Parameters {
     strengths: List.filled_by(size, item => 1e5 * F64(item / 10) + rng.normal()),
   }

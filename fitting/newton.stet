@@ -5,68 +5,106 @@ import ./information { Covariance, Information, least_weight }
 import ./links { Links }
 import ./model { Parameters, Sample, Term }
 
-// The search ends at a step whose length, in standard errors, has a square below this.
-const tolerance = 1e-13
+// A step's length is in standard errors. The search is near the peak once the square of that is
+// below the first of these, and at the peak once it's below the second.
+const near_peak = 1e-6
+const at_peak = 1e-13
+
+// The search starts at the most damping, which is enough to keep any step short.
+const max_damping = 1.0
+
+// Damping rises by multiplying, which would leave 0 where it was. So a rise starts from at least
+// this, which is too little to slow a step.
+const min_damping = 1e-9
+
+// A step that had to be cut multiplies the damping by the size of the cut, and by this to spare.
+const damping_rise = 2.0
+
+// A whole step divides the damping by this, so ten of them make it a million times smaller.
+const damping_fall = 4.0
 
 // Each tier's strengths have a mean of 0.
 pub data Solution { parameters: Parameters, covariance: Covariance }
 
+// The search goes through these in order, but goes back if a step shows that it moved on too soon.
+type Phase =
+  // Far from the peak, a plain step can throw an item with few results a long way off, and still
+  // gain more than that loses. So steps are damped.
+  | approaching(damping: F64)
+  // Near the peak, steps are plain.
+  | closing_in
+  // The last step hardly moved, but it may have been rough. Only an exact one can confirm the peak.
+  | confirming
+
 // Returns none if the search hasn't settled after `max_steps`.
 pub fn most_likely(samples: [Sample], links: Links, terms: [Term], max_steps: Size) -> Solution? {
   var parameters = Parameters.all_equal(links.tier_of.size, samples)
-  var damping = 1.0, seems_settled = false
+  var phase = Phase.approaching(max_damping)
   for _ in 0..max_steps {
     gradient = parameters.gradient(samples)
-    floor = weight_floor(samples.size, is_closing_in: damping == 0.0 and not seems_settled)
-    information = Information.new(parameters, samples, damping, floor)
-
-    // Only an exact solve can confirm the peak, and its factors also give the covariance.
-    rough_step = if seems_settled {
-      none
-    } else {
-      information.solve_roughly(gradient, links, terms)
-    }
-
-    step = rough_step else {
-      solver = information.factor(links, terms)
-      exact_step = solver.solve(gradient)
-      if seems_settled and information.squared_move(parameters, exact_step) < tolerance {
-        // The step before may have been rough, and this one removes what that left.
-        parameters.add_scaled(exact_step, 1.0)
-        parameters.center(links)
-        return Solution { parameters, covariance: solver.covariance(links) }
-      }
-
-      exact_step
-    }
+    information = Information.new(parameters, samples, phase.damping(), phase.floor(samples.size))
+    confirming_solver = if phase is :confirming { information.factor(links, terms) } else { none }
+    step = confirming_solver?.solve(gradient)
+      else information.solve_roughly(gradient, links, terms)
+      else information.factor(links, terms).solve(gradient)
 
     squared_length = information.squared_move(parameters, step)
     if not squared_length.is_finite() { return none }
-    scale = improving_scale(parameters, step, samples)
-    parameters.add_scaled(step, scale)
+    if confirming_solver is some(solver) and squared_length < at_peak {
+      // Taking this step too removes the error that a rough one left.
+      advance(edit parameters, step, 1.0, links)
+      return Solution { parameters, covariance: solver.covariance(links) }
+    }
 
-    // A whole tier can drift so far from 0 that its leads would be lost in rounding.
-    parameters.center(links)
-    seems_settled = damping == 0.0 and squared_length < tolerance
-    damping = next_damping(damping, scale, squared_length)
+    scale = improving_scale(parameters, step, samples)
+    advance(edit parameters, step, scale, links)
+    phase = phase.next(scale, squared_length)
   }
 
   none
 }
 
-// A group that's barely held may have thousands of results that say nothing, and their least
-// weights together would slow it to a crawl. So the steps that close in on the peak share one among
-// them all.
-fn weight_floor(sample_count: Size, is_closing_in: Bool) -> F64 {
-  if is_closing_in { least_weight / F64(sample_count) } else { least_weight }
+fn Phase.damping(self) -> F64 {
+  match self {
+    :approaching(damping) => damping
+    :closing_in | :confirming => 0.0
+  }
 }
 
-// Far from the peak, a plain step can throw an item with few results a long way off, and still gain
-// more than that loses. But damping slows the items that large counts pull both ways to a crawl. So
-// it rises after a step that had to be cut, falls after one that didn't, and ends near the peak.
-fn next_damping(damping: F64, scale: F64, squared_length: F64) -> F64 {
-  if squared_length < 1e-6 { return 0.0 }
-  if scale < 1.0 { min(max(damping, 1e-9) * 2.0 / scale, 1.0) } else { damping / 4.0 }
+// What's added to each weight. A group that's barely held may have thousands of results that say
+// nothing, and their least weights together would slow it to a crawl. So the steps that close in on
+// the peak share one among them all.
+fn Phase.floor(self, sample_count: Size) -> F64 {
+  match self {
+    :approaching(_) | :confirming => least_weight
+    :closing_in => least_weight / F64(sample_count)
+  }
+}
+
+// `squared_length` is that of the whole step, and `scale` is the share of the step that was taken.
+fn Phase.next(self, scale: F64, squared_length: F64) -> Phase {
+  // A damped step can be short anywhere.
+  if squared_length < at_peak and self is not :approaching(_) { return :confirming }
+  if squared_length < near_peak { return :closing_in }
+  damping = next_damping(@damping(), scale)
+  if damping > 0.0 { :approaching(damping) } else { :closing_in }
+}
+
+// Damping slows the items that large counts pull both ways to a crawl. So it only rises after a
+// step that had to be cut, and falls after any other.
+fn next_damping(damping: F64, scale: F64) -> F64 {
+  if scale < 1.0 {
+    min(max(damping, min_damping) * damping_rise / scale, max_damping)
+  } else {
+    damping / damping_fall
+  }
+}
+
+fn advance(edit parameters: Parameters, step: Parameters, scale: F64, links: Links) {
+  parameters.add_scaled(step, scale)
+
+  // A whole tier can drift so far from 0 that its leads would be lost in rounding.
+  parameters.center(links)
 }
 
 // Halves a step until the likelihood is still rising at its end. Comparing likelihoods would let an
