@@ -1,9 +1,12 @@
 // Finds the most likely parameters by Newton's method. The log-likelihood is concave, so any peak
 // is the highest.
 
-import ./information { Covariance, Information, least_weight }
+import ./covariance { Covariance }
+import ./exact_solver { ExactSolver }
+import ./information { Information, least_weight }
 import ./links { Links }
 import ./model { Parameters, Sample, Term }
+import ./rough_solver
 
 // A step's length is in standard errors. The search is near the peak once the square of that is
 // below the first of these, and at the peak once it's below the second.
@@ -43,17 +46,22 @@ pub fn most_likely(samples: [Sample], links: Links, terms: [Term], max_steps: Si
   for _ in 0..max_steps {
     gradient = parameters.gradient(samples)
     information = Information.new(parameters, samples, phase.damping(), phase.floor(samples.size))
-    confirming_solver = if phase is :confirming { information.factor(links, terms) } else { none }
+    confirming_solver = if phase is :confirming {
+      ExactSolver.new(information, links, terms)
+    } else {
+      none
+    }
+
     step = confirming_solver?.solve(gradient)
-      else information.solve_roughly(gradient, links, terms)
-      else information.factor(links, terms).solve(gradient)
+      else rough_solver.solve(information, gradient, links, terms)
+      else ExactSolver.new(information, links, terms).solve(gradient)
 
     squared_length = information.squared_move(parameters, step)
     if not squared_length.is_finite() { return none }
     if confirming_solver is some(solver) and squared_length < at_peak {
       // Taking this step too removes the error that a rough one left.
       advance(edit parameters, step, 1.0, links)
-      return Solution { parameters, covariance: solver.covariance(links) }
+      return Solution { parameters, covariance: Covariance.new(solver, links) }
     }
 
     scale = improving_scale(parameters, step, samples)

@@ -1,5 +1,8 @@
 import random
+import ./exact_solver { ExactSolver }
+import ./information { least_weight }
 import ./matchups { Matchup }
+import ./model { Sample }
 
 test "a rough solve gives the leads that an exact one does" {
   terms: List<Term> = each([], [:order], [:tie], [:order, :tie])
@@ -21,8 +24,8 @@ test "a rough solve gives the leads that an exact one does" {
   information = Information.new(start, samples, 0.0, least_weight)
   gradient = start.gradient(samples)
 
-  exact = information.factor(tiers, terms).solve(gradient)
-  rough = information.solve_roughly(gradient, tiers, terms) else panic("it gave up")
+  exact = ExactSolver.new(information, tiers, terms).solve(gradient)
+  rough = solve(information, gradient, tiers, terms) else panic("it gave up")
   expect samples.all(sample => rough.lead(sample.pairing).is_near(exact.lead(sample.pairing), 1e-5))
   expect rough.order.is_near(exact.order, 1e-5) and rough.tie.is_near(exact.tie, 1e-5)
 }
@@ -48,7 +51,7 @@ test "a rough solve finds its way along a chain of groups that are barely linked
     strengths: List.filled_by(size, item => 1e5 * F64(item / 10) + rng.normal()),
   }
 
-  var miss = information.solve_roughly(information.times(answer), Links.new(size, matchups), [])
+  var miss = solve(information, information.times(answer), Links.new(size, matchups), [])
     else panic("it gave up")
   miss.add_scaled(answer, -1.0)
   expect information.length(miss) < 1e-5 * information.length(answer)
