@@ -189,7 +189,7 @@ fn merged(comparisons: [Comparison<Int>]) -> List<Matchup> {
   claim every a: Int {
     every b: Int {
       every steps: Steps {
-        result.any(m => m.has_arrow(a, b, steps)) == beat_or_tied(comparisons, a, b, steps)
+        result.any(m => m.has_arrow(a, b, steps)) == has_step(comparisons, a, b, steps)
       }
     }
   }
@@ -199,7 +199,7 @@ fn merged(comparisons: [Comparison<Int>]) -> List<Matchup> {
     invariant every a: Int {
       every b: Int {
         every steps: Steps {
-          merger.has_arrow(a, b, steps) == beat_or_tied(comparisons[..at], a, b, steps)
+          merger.has_arrow(a, b, steps) == has_step(comparisons[..at], a, b, steps)
         }
       }
     }

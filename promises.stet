@@ -27,13 +27,8 @@ pub proof fn strangers_are_never_ranked<Item: Key + Copy + Owned>(
     }
   }
 
-  chains.carries(arrows_of(ranking.input, :all), member, outsider, item => group.has(item))
-  chains.carries(
-    both_ways(arrows_of(ranking.input, :all)),
-    member,
-    outsider,
-    item => group.has(item),
-  )
+  chains.carries(arrows_of(ranking.input), member, outsider, item => group.has(item))
+  chains.carries(both_ways(arrows_of(ranking.input)), member, outsider, item => group.has(item))
 }
 
 // If a group never lost or tied against the rest, no member shares a tier with an outsider, trails
@@ -82,9 +77,9 @@ pub proof fn the_unbeaten_stand_apart<Item: Key + Copy + Owned>(
     }
   }
 
-  chains.carries(arrows_of(ranking.input, :all), outsider, member, item => not group.has(item))
-  chains.arrows_lead(arrows_of(ranking.input, :all))
-  prove if has_met { arrows_of(ranking.input, :all).has((member, outsider)) }
+  chains.carries(arrows_of(ranking.input), outsider, member, item => not group.has(item))
+  chains.arrows_lead(arrows_of(ranking.input))
+  prove if has_met { arrows_of(ranking.input).has((member, outsider)) }
 }
 
 // Any outcome of a comparison leaves its two items linked. `suggestions` claims that a link's items
@@ -97,8 +92,8 @@ pub proof fn a_result_links_its_items<Item: Key + Copy + Owned>(
   require any c in comparisons { c.count > 0 and c.first == one and c.second == other }
   claim are_linked(comparisons, one, other)
 
-  chains.arrows_lead(both_ways(arrows_of(comparisons, :all)))
-  prove beat_or_tied(comparisons, one, other, :all) or beat_or_tied(comparisons, other, one, :all)
+  chains.arrows_lead(both_ways(arrows_of(comparisons)))
+  prove beat_or_tied(comparisons, one, other) or beat_or_tied(comparisons, other, one)
 }
 
 // If a chain leads from one item to another, as it does in a join, a win or a tie for the lower one
@@ -109,11 +104,11 @@ pub proof fn an_upset_joins_its_items<Item: Key + Copy + Owned>(
   upper: Item,
   lower: Item,
 ) {
-  require wins_lead(before, upper, lower), beat_or_tied(added, lower, upper, :all)
+  require wins_lead(before, upper, lower), beat_or_tied(added, lower, upper)
   claim are_on_one_scale(before + added, upper, lower)
 
-  chains.widens(arrows_of(before, :all), arrows_of(before + added, :all))
-  chains.arrows_lead(arrows_of(before + added, :all))
+  chains.widens(arrows_of(before), arrows_of(before + added))
+  chains.arrows_lead(arrows_of(before + added))
 }
 
 // One item is better than another as the control exactly when the other is worse than it.
@@ -163,13 +158,13 @@ pub proof fn going_first_earns_no_verdict<Item: Key + Copy + Owned>(
     }
   } by {
     chains.carries(
-      arrows_of(ranking.input, :not_from_first),
+      arrows_along(ranking.input, :not_from_first),
       other,
       control,
       item => item != control,
     )
     chains.carries(
-      arrows_of(ranking.input, :not_from_second),
+      arrows_along(ranking.input, :not_from_second),
       control,
       other,
       item => item == control,

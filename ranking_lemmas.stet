@@ -125,7 +125,7 @@ spec fn has_same_chains<Item: Key + Copy + Owned>(
   comparisons: [Comparison<Item>],
   steps: Steps,
 ) -> Bool {
-  named = arrows_of(comparisons, steps)
+  named = arrows_along(comparisons, steps)
   every a in 0..items.size {
     every b in 0..items.size {
       leads_to(arrows, a, b) == leads_to(named, items.key_at(a), items.key_at(b))
@@ -157,7 +157,7 @@ proof fn numbers_keep_chains<Item: Key + Copy + Owned>(
   require chains.fit_in_ints(arrows)
   require is_numbering(numbered, items, comparisons)
   require every a: Int {
-    every b: Int { arrows.has((a, b)) == beat_or_tied(numbered, a, b, steps) }
+    every b: Int { arrows.has((a, b)) == has_step(numbered, a, b, steps) }
   }
 
   claim has_same_chains(arrows, items, comparisons, steps)
@@ -166,9 +166,9 @@ proof fn numbers_keep_chains<Item: Key + Copy + Owned>(
   prove every (a, b) in arrows {
     0 <= a < items.size
       and 0 <= b < items.size
-      and beat_or_tied(comparisons, items.key_at(a), items.key_at(b), steps)
+      and has_step(comparisons, items.key_at(a), items.key_at(b), steps)
   } by {
-    prove beat_or_tied(numbered, a, b, steps)
+    prove has_step(numbered, a, b, steps)
     at = numbered.find_where(c => c.has_arrow(a, b, steps)) else 0
     prove numbered[at].has_arrow(a, b, steps)
     prove items.key_at(numbered[at].first) == comparisons[at].first
@@ -176,18 +176,18 @@ proof fn numbers_keep_chains<Item: Key + Copy + Owned>(
     prove comparisons[at].has_arrow(items.key_at(a), items.key_at(b), steps)
   }
 
-  prove every (from, to) in arrows_of(comparisons, steps) {
+  prove every (from, to) in arrows_along(comparisons, steps) {
     items.position(from) is some(a) and items.position(to) is some(b) and arrows.has((a, b))
   } by {
-    prove beat_or_tied(comparisons, from, to, steps)
+    prove has_step(comparisons, from, to, steps)
     at = comparisons.find_where(c => c.has_arrow(from, to, steps)) else 0
     prove numbered[at].has_arrow(items.position(from) else 0, items.position(to) else 0, steps)
   }
 
-  prove are_numbered(arrows, items, arrows_of(comparisons, steps))
+  prove are_numbered(arrows, items, arrows_along(comparisons, steps))
 
-  numbered_arrows_lead(arrows, items, arrows_of(comparisons, steps))
-  numbered_arrows_lead(both_ways(arrows), items, both_ways(arrows_of(comparisons, steps)))
+  numbered_arrows_lead(arrows, items, arrows_along(comparisons, steps))
+  numbered_arrows_lead(both_ways(arrows), items, both_ways(arrows_along(comparisons, steps)))
 }
 
 proof fn numbered_arrows_lead<Item: Key + Copy + Owned>(
@@ -235,8 +235,8 @@ proof fn check_follows_input<Item: Key + Copy + Owned>(
   require is_numbering(numbered, items, comparisons)
   require every a: Int {
     every b: Int {
-      one.has((a, b)) == beat_or_tied(numbered, a, b, :not_from_first)
-        and other.has((a, b)) == beat_or_tied(numbered, a, b, :not_from_second)
+      one.has((a, b)) == has_step(numbered, a, b, :not_from_first)
+        and other.has((a, b)) == has_step(numbered, a, b, :not_from_second)
     }
   }
 

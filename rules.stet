@@ -2,8 +2,17 @@
 
 part of bradleyterry
 
-// Whether `from` ever beat `to`, or tied with it, in a result that `steps` allows.
+// Whether `from` ever beat `to`, or tied with it.
 spec fn beat_or_tied<Item: Key + Copy + Owned>(
+  comparisons: [Comparison<Item>],
+  from: Item,
+  to: Item,
+) -> Bool {
+  has_step(comparisons, from, to, :all)
+}
+
+// The same, in a result that `steps` allows. Only the order check allows fewer than all.
+spec fn has_step<Item: Key + Copy + Owned>(
   comparisons: [Comparison<Item>],
   from: Item,
   to: Item,
@@ -30,14 +39,19 @@ spec fn Comparison.has_arrow_from_second<Item: Key + Copy + Owned>(self, steps: 
   @count > 0 and @outcome != :first_won and not (@is_ordered and steps == :not_from_second)
 }
 
-spec fn arrows_of<Item: Key + Copy + Owned>(
+// An arrow from each item to every one that it beat or tied with.
+spec fn arrows_of<Item: Key + Copy + Owned>(comparisons: [Comparison<Item>]) -> [(Item, Item)] {
+  arrows_along(comparisons, :all)
+}
+
+spec fn arrows_along<Item: Key + Copy + Owned>(
   comparisons: [Comparison<Item>],
   steps: Steps,
 ) -> [(Item, Item)] {
   opaque
 
   claim every a: Item {
-    every b: Item { result.has((a, b)) == beat_or_tied(comparisons, a, b, steps) }
+    every b: Item { result.has((a, b)) == has_step(comparisons, a, b, steps) }
   }
 
   comparisons.filter(c => c.has_arrow_from_first(steps)).map(c => (c.first, c.second))
@@ -50,7 +64,7 @@ spec fn wins_lead<Item: Key + Copy + Owned>(
   from: Item,
   to: Item,
 ) -> Bool {
-  leads_to(arrows_of(comparisons, :all), from, to)
+  leads_to(arrows_of(comparisons), from, to)
 }
 
 spec fn are_on_one_scale<Item: Key + Copy + Owned>(
@@ -90,7 +104,7 @@ spec fn are_linked<Item: Key + Copy + Owned>(
   one: Item,
   other: Item,
 ) -> Bool {
-  connects(arrows_of(comparisons, :all), one, other)
+  connects(arrows_of(comparisons), one, other)
 }
 
 // How many results the two have together, in any order.
@@ -173,8 +187,8 @@ spec fn Lead.follows_chains<Item: Key + Copy + Owned>(
 // and one that owes nothing to going second.
 spec fn Ranking.may_call_stronger(self, stronger: Item, weaker: Item) -> Bool {
   if @order_advantage is :confounded | :unbounded {
-    leads_to(arrows_of(@input, :not_from_first), stronger, weaker)
-      and leads_to(arrows_of(@input, :not_from_second), stronger, weaker)
+    leads_to(arrows_along(@input, :not_from_first), stronger, weaker)
+      and leads_to(arrows_along(@input, :not_from_second), stronger, weaker)
   } else {
     true
   }
