@@ -13,7 +13,7 @@ import ./fitting/matchups { Matchup, Merger, Steps }
 import ./fitting/misfits { Misfit }
 import ./fitting/model { ByOutcome, Pairing, Parameters, Sample, Term }
 import ./fitting/newton { Solution }
-import ./fitting/order_check { Cleared, OrderCheck }
+import ./fitting/order_check { OrderCheck, Passing }
 import ./fitting/support { Cycles, OrderSupport, TieSupport }
 import ./planning/filling
 import ./planning/history { History }
@@ -154,7 +154,7 @@ fn fit_within<Item: Key + Copy + Owned>(
     tallies_stay_exact(pools, items, links, comparisons)
   }
 
-  order_check = if order_support is :confounded | :unbounded {
+  order_check = if order_support.is_left_out() {
     check = OrderCheck.new(items.size, matchups)
     proof check_follows_input(check, items, comparisons, numbered)
     some(check)

@@ -47,7 +47,7 @@ pub fn Ranking.concerns(self) -> List<Concern> {
   claim result.is_empty()
     == (@pools.size == 1
       and @pools[0].tiers.size <= 1
-      and @order_advantage is :estimated(_) | :no_ordered_results
+      and not @order_advantage.is_left_out()
       and @ties is :estimated(_) | :no_ties | :halves_as_asked
       and @pools[0].tiers.all(tier => not tier.standings.any(s => s.has_error_over(10.0)))
       and @misfits.is_empty())

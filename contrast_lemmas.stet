@@ -9,8 +9,10 @@ spec fn Ranking.has_viewpoint(self, viewpoint: Viewpoint) -> Bool {
     (leads, trails) = (wins_lead(@input, item, control), wins_lead(@input, control, item))
     viewpoint.above.has(tier) == (leads and not trails)
       and viewpoint.below.has(tier) == (trails and not leads)
-      and viewpoint.may_be_better(number) == @may_call_stronger(item, control)
-      and viewpoint.may_be_worse(number) == @may_call_stronger(control, item)
+      and viewpoint.passes_order_check(number, viewpoint.control)
+        == @passes_order_check(item, control)
+      and viewpoint.passes_order_check(viewpoint.control, number)
+        == @passes_order_check(control, item)
   }
 }
 
@@ -30,15 +32,7 @@ proof fn leads_are_mirrored<Item: Key + Copy + Owned>(ranking: Ranking<Item>, a:
   }
 }
 
-proof fn negating_swaps_verdicts(
-  lead: Estimate,
-  one: Verdict,
-  other: Verdict,
-  may_lead: Bool,
-  may_trail: Bool,
-) {
-  claim if one.is_due(:estimated(lead), may_lead, may_trail)
-      and other.is_due(:estimated(lead.negated()), may_trail, may_lead) {
-    (one == :better) == (other == :worse) and (one == :worse) == (other == :better)
-  }
+proof fn negating_swaps_sides(lead: Estimate) {
+  claim lead.is_clearly_positive() == lead.negated().is_clearly_negative()
+  claim lead.is_clearly_negative() == lead.negated().is_clearly_positive()
 }

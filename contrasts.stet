@@ -19,18 +19,10 @@ pub type Lead =
   | unlinked
 
 // An item is better or worse only if its lead is a number that's more than two standard errors from
-// 0. If the order advantage was left out, chains of wins and ties must also bear that out, both
-// without going first and without going second. Any other number is `unclear`, which doesn't mean
-// equal. A lead that isn't a number is `unmeasured`.
+// 0. If the order advantage was left out, it must also pass the order check: chains of wins and
+// ties have to bear it out, both without going first and without going second. Any other number is
+// `unclear`, which doesn't mean equal. A lead that isn't a number is `unmeasured`.
 pub type Verdict = better | worse | unclear | unmeasured
-
-fn Lead.verdict(self, may_be_better: Bool, may_be_worse: Bool) -> Verdict {
-  :estimated(lead) = self else return :unmeasured
-  margin = 2.0 * lead.standard_error
-  if may_be_better and lead.value > margin { return :better }
-  if may_be_worse and lead.value < -margin { return :worse }
-  :unclear
-}
 
 // Compares every other item with `control`, or returns none if that isn't in the ranking.
 //
@@ -59,13 +51,7 @@ pub fn Ranking.against(self, control: Item) -> List<Contrast<Item>>? {
   }
 
   claim if result is some(rows) {
-    every row in rows {
-      row.verdict.is_due(
-        row.lead,
-        @may_call_stronger(row.item, control),
-        @may_call_stronger(control, row.item),
-      )
-    }
+    every row in rows { @has_due_verdict(row, control) }
   }
 
   viewpoint = @viewpoint(try @items.position(control))
@@ -92,22 +78,18 @@ fn Ranking.contrast(self, item: Item, viewpoint: Viewpoint) -> Contrast<Item> {
   spec control = @items.key_at(viewpoint.control)
 
   claim result.item == item, result.lead.follows_chains(@input, item, control)
-  claim result.verdict.is_due(
-    result.lead,
-    @may_call_stronger(item, control),
-    @may_call_stronger(control, item),
-  )
+  claim @has_due_verdict(result, control)
 
   number = @items.position(item) else panic("it was tallied")
   lead = @lead_over(viewpoint, number)
-  verdict = lead.verdict(viewpoint.may_be_better(number), viewpoint.may_be_worse(number))
+  verdict = viewpoint.verdict(number, lead)
   Contrast { item, tally: @items.value_at(number), lead, verdict }
 }
 
 // The control's number, and the tiers above and below its own. Finding those once keeps a long
-// chain of tiers from being searched again for each item. `cleared` is none if the order needs no
-// check.
-type Viewpoint { control: Int, above: Set<Int>, below: Set<Int>, cleared: Cleared? }
+// chain of tiers from being searched again for each item. `passing` is none unless the order
+// advantage was left out.
+type Viewpoint { control: Int, above: Set<Int>, below: Set<Int>, passing: Passing? }
 
 fn Ranking.viewpoint(self, control: Int) -> Viewpoint {
   claim result.control == control, @has_viewpoint(result)
@@ -117,16 +99,22 @@ fn Ranking.viewpoint(self, control: Int) -> Viewpoint {
     control,
     above: @links.tiers_above(tier),
     below: @links.tiers_below(tier),
-    cleared: @order_check.map(check => check.against(control)),
+    passing: @order_check.map(check => check.passing_against(control)),
   }
 }
 
-fn Viewpoint.may_be_better(self, number: Int) -> Bool {
-  if @cleared is some(cleared) { cleared.stronger.has(number) } else { true }
+fn Viewpoint.verdict(self, number: Int, lead: Lead) -> Verdict {
+  :estimated(Estimate { value, standard_error }) = lead else return :unmeasured
+  margin = 2.0 * standard_error
+  if value > margin and @passes_order_check(number, @control) { return :better }
+  if value < -margin and @passes_order_check(@control, number) { return :worse }
+  :unclear
 }
 
-fn Viewpoint.may_be_worse(self, number: Int) -> Bool {
-  if @cleared is some(cleared) { cleared.weaker.has(number) } else { true }
+// One of the two is the control.
+fn Viewpoint.passes_order_check(self, stronger: Int, weaker: Int) -> Bool {
+  passing = @passing else return true
+  if weaker == @control { passing.as_stronger.has(stronger) } else { passing.as_weaker.has(weaker) }
 }
 
 fn Ranking.lead_over(self, viewpoint: Viewpoint, number: Int) -> Lead {

@@ -131,9 +131,8 @@ pub proof fn verdicts_are_mirrored<Item: Key + Copy + Owned>(
   } by {
     leads_are_mirrored(ranking, a, b)
     if one.lead is :estimated(ab) and other.lead is :estimated(ba) {
-      (may_lead, may_trail) = (ranking.may_call_stronger(a, b), ranking.may_call_stronger(b, a))
-      negating_swaps_verdicts(ab, one.verdict, other.verdict, may_lead, may_trail)
-      negating_swaps_verdicts(ba, other.verdict, one.verdict, may_trail, may_lead)
+      negating_swaps_sides(ab)
+      negating_swaps_sides(ba)
     }
   }
 }
@@ -145,7 +144,7 @@ pub proof fn going_first_earns_no_verdict<Item: Key + Copy + Owned>(
   control: Item,
 ) {
   require every c in ranking.input { c.count == 0 or (c.is_ordered and c.second == control) }
-  require ranking.order_advantage is :confounded | :unbounded
+  require ranking.order_advantage.is_left_out()
 
   claim if ranking.against(control) is some(rows) {
     every row in rows { row.verdict != :better and row.verdict != :worse }
@@ -153,8 +152,8 @@ pub proof fn going_first_earns_no_verdict<Item: Key + Copy + Owned>(
 
   prove every other: Item {
     if other != control {
-      not ranking.may_call_stronger(other, control)
-        and not ranking.may_call_stronger(control, other)
+      not ranking.passes_order_check(other, control)
+        and not ranking.passes_order_check(control, other)
     }
   } by {
     chains.carries(

@@ -32,7 +32,7 @@ pub type Ranking<Item: Key + Copy + Owned> {
   claim every item: Item { @items.has(item) == is_named(item, @input) }
   claim every item, tally in @items { is_exact(tally, item, @input) }
   claim is_arranged(@pools, @items, @links)
-  claim (@order_check is not none) == (@order_advantage is :confounded | :unbounded)
+  claim (@order_check is not none) == @order_advantage.is_left_out()
   claim if @order_check is some(check) { is_check_of(check, @items, @input) }
 
 // Items that are linked by chains of comparisons. Its tiers are listed from the top level down.

@@ -183,10 +183,12 @@ spec fn Lead.follows_chains<Item: Key + Copy + Owned>(
   }
 }
 
+spec fn OrderAdvantage.is_left_out(self) -> Bool { self is :confounded | :unbounded }
+
 // If the order advantage was left out, a verdict needs a chain that owes nothing to going first,
 // and one that owes nothing to going second.
-spec fn Ranking.may_call_stronger(self, stronger: Item, weaker: Item) -> Bool {
-  if @order_advantage is :confounded | :unbounded {
+spec fn Ranking.passes_order_check(self, stronger: Item, weaker: Item) -> Bool {
+  if @order_advantage.is_left_out() {
     leads_to(arrows_along(@input, :not_from_first), stronger, weaker)
       and leads_to(arrows_along(@input, :not_from_second), stronger, weaker)
   } else {
@@ -194,13 +196,19 @@ spec fn Ranking.may_call_stronger(self, stronger: Item, weaker: Item) -> Bool {
   }
 }
 
-// Whether this is the verdict that the lead calls for.
-spec fn Verdict.is_due(self, lead: Lead, may_be_better: Bool, may_be_worse: Bool) -> Bool {
-  match lead {
-    :estimated(Estimate { value, standard_error }) => (self == :better)
-        == (may_be_better and value > 2.0 * standard_error)
-      and (self == :worse) == (may_be_worse and value < -(2.0 * standard_error))
-      and self != :unmeasured
-    :above | :below | :undecided | :unlinked => self == :unmeasured
+// Whether the row has the verdict that its lead and the order check call for.
+spec fn Ranking.has_due_verdict(self, row: Contrast<Item>, control: Item) -> Bool {
+  match row.lead {
+    :estimated(lead) => {
+      is_better = lead.is_clearly_positive() and @passes_order_check(row.item, control)
+      is_worse = lead.is_clearly_negative() and @passes_order_check(control, row.item)
+      (row.verdict == :better) == is_better
+        and (row.verdict == :worse) == is_worse
+        and row.verdict != :unmeasured
+    }
+    :above | :below | :undecided | :unlinked => row.verdict == :unmeasured
   }
 }
+
+spec fn Estimate.is_clearly_positive(self) -> Bool { @value > 2.0 * @standard_error }
+spec fn Estimate.is_clearly_negative(self) -> Bool { @value < -(2.0 * @standard_error) }

@@ -1,5 +1,6 @@
-// Finds whether an item got the better of another without going first, and also without going
-// second. A verdict needs that if no order advantage could be fitted.
+// The order check, which a verdict has to pass if the order advantage was left out. It asks whether
+// the stronger item got the better of the weaker without going first, and also without going
+// second.
 
 import ./chains { Routes, leads_to }
 import ./matchups { Matchup, are_arrows_of, arrows_of }
@@ -21,15 +22,18 @@ pub spec fn OrderCheck.passes(self, stronger: Int, weaker: Int) -> Bool {
     and leads_to(@not_from_second.forward.pairs, stronger, weaker)
 }
 
-// The items that may be called stronger than some item, and those that may be called weaker.
-pub data Cleared { stronger: Set<Int>, weaker: Set<Int> }
+// The items that pass against a control as the stronger of the two, and those that do as the
+// weaker.
+pub data Passing { as_stronger: Set<Int>, as_weaker: Set<Int> }
 
-pub fn OrderCheck.against(self, item: Int) -> Cleared {
-  claim every other: Int { result.stronger.has(other) == @passes(other, item) }
-  claim every other: Int { result.weaker.has(other) == @passes(item, other) }
+pub fn OrderCheck.passing_against(self, control: Int) -> Passing {
+  claim every item: Int { result.as_stronger.has(item) == @passes(item, control) }
+  claim every item: Int { result.as_weaker.has(item) == @passes(control, item) }
 
-  Cleared {
-    stronger: @not_from_first.leading_to(item).intersection(@not_from_second.leading_to(item)),
-    weaker: @not_from_first.reached_from(item).intersection(@not_from_second.reached_from(item)),
+  Passing {
+    as_stronger: @not_from_first.leading_to(control)
+      .intersection(@not_from_second.leading_to(control)),
+    as_weaker: @not_from_first.reached_from(control)
+      .intersection(@not_from_second.reached_from(control)),
   }
 }

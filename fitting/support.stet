@@ -15,6 +15,9 @@ pub type OrderSupport =
   // A larger advantage always fits better, or a smaller one does.
   | unbounded
 
+// Whether the fit goes without an order advantage, though one could have shaped the results.
+pub fn OrderSupport.is_left_out(self) -> Bool { self is :confounded | :unbounded }
+
 pub type TieSupport =
   | determined
   | no_ties
