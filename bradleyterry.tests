@@ -1,6 +1,6 @@
 // The search's limit on steps, which a caller can't set.
 
-import ./tests/helpers { numbered_results }
+import ./tests/helpers { ladder, numbered_results }
 
 test "a search that hasn't settled gives no ranking" {
   comparisons = numbered_results("1>2*30 2>1 2>3*5 3>1")
@@ -22,12 +22,9 @@ test "damping doesn't slow the search to a crawl" {
 // A group could be anywhere in the lower half of a steep ladder. All its results are so one-sided
 // that they say next to nothing, however many there are.
 test "many results that say nothing don't slow the search to a crawl" (seed: u32) {
-  var rng = random.new(seed), comparisons = List<Comparison<Int>>()
+  var rng = random.new(seed)
   size = rng.between(40, 100)
-  for item in 1..size {
-    comparisons.extend([win(item, item + 1, 1000), win(item + 1, item)])
-  }
-
+  var comparisons = ladder(size, 1000, start: 1)
   group_size = rng.between(2, 40)
   for at in 0..group_size {
     comparisons.push(win(-at, -((at + 1) % group_size)))

@@ -5,8 +5,6 @@
 import bradleyterry { Comparison, Outcome, fit }
 import random
 
-const most = 4_294_967_295
-
 fn extreme_results(seed: Int, max_items: Int) -> List<Comparison<Int>> {
   var rng = random.new(seed)
   item_count = rng.between(2, max_items)
@@ -18,13 +16,14 @@ fn extreme_results(seed: Int, max_items: Int) -> List<Comparison<Int>> {
   reach = if rng.chance(0.5) { item_count - 1 } else { rng.between(1, item_count - 1) }
   List.filled_by(rng.between(item_count, 3 * item_count), _ => {
     first = rng.below(item_count)
-    counts = [1, most, 2, 1000, 1_000_000, 1 + rng.below((1 << rng.between(1, 32)) - 1)]
+    any_count = u32(1 + rng.below((1 << rng.between(1, 32)) - 1))
+    counts: [u32] = [1, u32.max_value(), 2, 1000, 1_000_000, any_count]
     Comparison {
       first,
       second: (first + rng.between(1, reach)) % item_count,
       outcome: Outcome.all[rng.below(outcomes)],
       is_ordered: rng.chance(ordered_share),
-      count: u32(counts[rng.below(kinds_of_count)]),
+      count: counts[rng.below(kinds_of_count)],
     }
   })
 }
@@ -35,19 +34,13 @@ type Rung { up: Int, down: Int }
 
 fn Rung.lead(self) -> F64 { 2.0 * (F64(@up) / F64(@down)).ln() }
 
-// One comparison can't hold a count over `most`, so a result may be repeated.
+// One comparison's count has to fit in a u32, so a result may be repeated.
 fn Rung.results(self, first: Int, is_ordered: Bool, has_ties: Bool) -> List<Comparison<Int>> {
   counts = [@up * @up, @down * @down, if has_ties { @up * @down } else { 0 }]
   Outcome.all.flat_map(outcome => {
     total = counts[Int(outcome)]
-    parts = List.filled(total / most, most) + [total % most]
-    parts.map(part => Comparison {
-      first,
-      second: first + 1,
-      outcome,
-      is_ordered,
-      count: u32(part),
-    })
+    parts = List.filled(total / u32.max_value(), u32.max_value()) + [u32(total % u32.max_value())]
+    parts.map(count => Comparison { first, second: first + 1, outcome, is_ordered, count })
   })
 }
 

@@ -1,5 +1,7 @@
 import bradleyterry { Comparison, Concern, fit, win }
-import ./helpers { Drawn, comparisons_of, numbered_results, results, ring, strength_of }
+import ./helpers {
+  Drawn, comparisons_of, ladder, numbered_results, results, ring, strength_of, with_huge_counts,
+}
 
 fn concerns_of(text: Str) -> List<Concern> { fit(results(text)).concerns() }
 
@@ -12,21 +14,11 @@ test concerns_of {
   "a>b a=b b>c" => [:separate_tiers(0), :ties_counted_as_halves]
 }
 
-// Each of the items from 1 on beats the next `wins` times, and loses to it once.
-fn ladder(size: Int, wins: u32) -> List<Comparison<Int>> {
-  var comparisons = List<Comparison<Int>>()
-  for item in 1..size {
-    comparisons.extend([win(item, item + 1, wins), win(item + 1, item)])
-  }
-
-  comparisons
-}
-
 const newcomer = 0
 
 test "a newcomer who could be anywhere on a ladder is a concern" {
-  expect fit(ladder(12, 20)).concerns() == []
-  ranking = fit(ladder(12, 20) + [win(1, newcomer), win(newcomer, 12)])
+  expect fit(ladder(12, 20, start: 1)).concerns() == []
+  ranking = fit(ladder(12, 20, start: 1) + [win(1, newcomer), win(newcomer, 12)])
   expect ranking.concerns() == [:barely_known(0, 0, 6)]
 
   standings = ranking.single_table() else panic("they're in one tier")
@@ -52,7 +44,7 @@ test "an error is a concern once it's over 10, and a tier only gets one" {
 
 // A ladder with a newcomer, whose items are numbered from `start`.
 fn loose_tier(start: Int, size: Int) -> List<Comparison<Int>> {
-  comparisons = ladder(size, 20) + [win(1, newcomer), win(newcomer, size)]
+  comparisons = ladder(size, 20, start: 1) + [win(1, newcomer), win(newcomer, size)]
   comparisons.map(c => Comparison { ..c, first: start + c.first, second: start + c.second })
 }
 
@@ -75,8 +67,7 @@ test "any tier with an error over 10 has one concern, which leads to its largest
   drawn: List<Drawn>,
   ties_as_halves: Bool,
 ) {
-  var comparisons = comparisons_of(drawn)
-  for edit c in comparisons { c.count = [u32(1), 1000, 1, 1_000_000][Int(c.count) % 4] }
+  comparisons = with_huge_counts(comparisons_of(drawn), [1, 1000, 1, 1_000_000])
   ranking = fit(comparisons, ties_as_halves: ties_as_halves)
   var listed = ranking.concerns()
   while listed.last() is some(:poor_fit(_, _, _, _)) { _ = listed.pop() }
@@ -97,7 +88,7 @@ test "any tier with an error over 10 has one concern, which leads to its largest
 // (NOTES.md).
 test "a lead that the search can't place comes with a concern" {
   comparisons = each(
-    ladder(6, 1_000_000) + [win(1, newcomer), win(newcomer, 6)],
+    ladder(6, 1_000_000, start: 1) + [win(1, newcomer), win(newcomer, 6)],
     numbered_results("1=2 0<1 4>3*most 4<0 1>2 3>5*123456789 5>1*123456789"),
   )
 

@@ -2,9 +2,7 @@
 
 import bradleyterry { Comparison, Outcome, Ranking, fit, in_order, tallies, tie, win }
 import random
-import ./helpers { Drawn, comparisons_of, numbered_results }
-
-const most: u32 = 4_294_967_295
+import ./helpers { Drawn, comparisons_of, ladder, most, numbered_results, with_huge_counts }
 
 // At the peak of the likelihood, each item is expected to score what it did, with half for a tie.
 // So are the items that came first, if that was fitted, and there are as many ties as expected.
@@ -43,9 +41,7 @@ fn expect_at_peak(comparisons: [Comparison<Int>]) {
 }
 
 test "counts of 1 can be mixed with counts in the billions" (drawn: List<Drawn>) {
-  var comparisons = comparisons_of(drawn)
-  for edit c in comparisons { c.count = [1, most, 1, 1000, 123_456_789][Int(c.count) % 5] }
-  expect_at_peak(comparisons)
+  expect_at_peak(with_huge_counts(comparisons_of(drawn)))
 }
 
 test "billions of wins and ties don't drown the one result that limits the tie term" {
@@ -60,18 +56,8 @@ test "billions of wins and ties don't drown the one result that limits the tie t
   ])
 }
 
-// Each of the items from 0 to 59 beats the next at odds of a million to 1.
-fn steep_ladder() -> List<Comparison<Int>> {
-  var comparisons = List<Comparison<Int>>()
-  for item in 0..60 {
-    comparisons.extend([win(item, item + 1, 1_000_000), win(item + 1, item)])
-  }
-
-  comparisons
-}
-
 test "an upset whose chance is too small for a float is still fitted" {
-  comparisons = steep_ladder() + [win(60, 0)]
+  comparisons = ladder(61, 1_000_000) + [win(60, 0)]
   expect_at_peak(comparisons)
   expect fit(comparisons).most_surprising(1)[0].comparison == win(60, 0)
 }
@@ -84,7 +70,7 @@ test "a pair that could be anywhere on a ladder doesn't blur what is known" {
     in_order(101, 100, :second_won, 6),
   ]
 
-  ranking = fit(steep_ladder() + pair + [win(0, 100), win(101, 60)])
+  ranking = fit(ladder(61, 1_000_000) + pair + [win(0, 100), win(101, 60)])
   expect (ranking.lead(100, 30)?.standard_error else 0.0) > 1e5
   expect (ranking.lead(0, 1)?.standard_error else 0.0).is_near(1.0, 1e-6)
 
@@ -93,20 +79,16 @@ test "a pair that could be anywhere on a ladder doesn't blur what is known" {
   expect advantage.value.is_near(2.0.ln(), 1e-6) and advantage.standard_error.is_near(error, 1e-6)
 }
 
-// Undamped steps never settled on these. Each word is two items, an outcome and a count.
+// Undamped steps never settled on these.
 test "an item with few results isn't thrown off by those with billions" {
   text = """
-    12,5,0,1 6,2,1,1 1,9,2,44 3,13,0,5 5,3,1,4294967295 12,7,2,1 3,13,1,2 11,1,0,187375802
-    12,6,2,1 12,6,2,1 5,13,0,739 7,12,0,1 10,1,1,364 14,2,2,4294967295 10,14,1,16099279 4,2,0,1
-    12,11,2,1 4,3,1,1 11,4,1,1 10,2,0,1 14,10,0,1 13,10,1,453783 4,5,1,1 11,6,2,4294967295
-    3,6,2,4294967295 11,12,1,4294967295 11,5,1,1387 1,6,0,1 11,6,0,1 14,12,1,1 2,11,2,3448840
-    10,8,0,1 4,12,0,1 9,6,0,4294967295
+    12>5! 6<2! 1=9!*44 3>13!*5 5<3!*most 12=7! 3<13!*2 11>1!*187375802 12=6! 12=6! 5>13!*739 7>12!
+    10<1!*364 14=2!*most 10<14!*16099279 4>2! 12=11! 4<3! 11<4! 10>2! 14>10! 13<10!*453783 4<5!
+    11=6!*most 3=6!*most 11<12!*most 11<5!*1387 1>6! 11>6! 14<12! 2=11!*3448840 10>8! 4>12!
+    9>6!*most
     """
 
-  expect_at_peak(text.words().map(word => {
-    numbers = word.split(',').map(number => number.to_int() else panic("it isn't a number"))
-    in_order(numbers[0], numbers[1], Outcome.all[numbers[2]], u32(numbers[3]))
-  }))
+  expect_at_peak(numbered_results(text))
 }
 
 // Sparse results among 200 items, with counts of every size.

@@ -1,9 +1,7 @@
 // Asking for every tie to count as half a win for both sides.
 
 import bradleyterry { Comparison, Estimate, Ranking, Tally, Ties, fit, in_order, tallies, tie, win }
-import ./helpers { Drawn, comparisons_of }
-
-const most: u32 = 4_294_967_295
+import ./helpers { Drawn, comparisons_of, with_huge_counts }
 
 fn tasting(wins_for_b: u32) -> List<Comparison<Text>> {
   [win("A", "B", 30), tie("A", "B", 70), win("B", "A", wins_for_b)]
@@ -103,7 +101,5 @@ test "no loss raises the loser's lead, whatever the results" (drawn: List<Drawn>
 }
 
 test "nor does it when counts of 1 are mixed with counts in the billions" (drawn: List<Drawn>) {
-  var comparisons = unordered(drawn)
-  for edit c in comparisons { c.count = [1, most, 1, 1000, 123_456_789][Int(c.count) % 5] }
-  expect_no_loss_raises_a_lead(comparisons)
+  expect_no_loss_raises_a_lead(with_huge_counts(unordered(drawn)))
 }

@@ -15,30 +15,40 @@ pub fn comparisons_of(drawn: [Drawn]) -> List<Comparison<Int>> {
   })
 }
 
-// Reads results such as "a>b b=c c<a!", where the items are single letters. A "!" says that the one
-// on the left came first.
-pub fn results(text: Str) -> List<Comparison<Text>> {
-  text.words().map(word => Comparison<Text> {
-    first: word[..1],
-    second: word[2..3],
-    outcome: outcome_of(word[1]),
-    is_ordered: word.ends_with("!"),
-  })
+pub const most = u32.max_value()
+
+// Replaces each count with one of `counts`, so that single results are mixed with huge numbers.
+pub fn with_huge_counts(
+  comparisons: [Comparison<Int>],
+  counts: [u32] = [1, most, 1, 1000, 123_456_789],
+) -> List<Comparison<Int>> {
+  comparisons.map(c => Comparison { ..c, count: counts[Int(c.count) % counts.size] })
 }
 
-// Like `results`, for items that are numbers. A result may end with a count, as in "3>12!*1000",
-// and "*most" is the largest count.
-pub fn numbered_results(text: Str) -> List<Comparison<Int>> {
+// Reads results such as "a>b b=c c<a! 3>12!*1000". A "!" says that the item on the left came first.
+// A count may follow a "*", and "*most" is the largest.
+pub fn results(text: Str) -> List<Comparison<Text>> {
   text.words().map(word => {
     (result, count) = word.cut('*')
     at = result.find_in(signs) else panic("it has no outcome")
-    Comparison<Int> {
-      first: number(result[..at]),
-      second: number(result[at + 1..].trim_suffix("!")),
+    Comparison<Text> {
+      first: result[..at],
+      second: result[at + 1..].trim_suffix("!"),
       outcome: outcome_of(result[at]),
       is_ordered: result.ends_with("!"),
-      count: u32(number((count else "1").replace("most", "4294967295"))),
+      count: if count == "most" { most } else { u32(number(count else "1")) },
     }
+  })
+}
+
+// The same results, with the items' names as numbers.
+pub fn numbered_results(text: Str) -> List<Comparison<Int>> {
+  results(text).map(c => Comparison<Int> {
+    first: number(c.first),
+    second: number(c.second),
+    outcome: c.outcome,
+    is_ordered: c.is_ordered,
+    count: c.count,
   })
 }
 
@@ -50,6 +60,16 @@ pub fn series(one: Str, other: Str, wins: u32, losses: u32) -> List<Comparison<T
 // Each item from `start` on beats the next once, and the last beats the first.
 pub fn ring(size: Size, start: Int = 0) -> List<Comparison<Int>> {
   List.filled_by(size, at => win(start + at, start + (at + 1) % size))
+}
+
+// Each of `size` items from `start` on beats the next `wins` times, and loses to it once.
+pub fn ladder(size: Size, wins: u32, start: Int = 0) -> List<Comparison<Int>> {
+  var comparisons = List<Comparison<Int>>()
+  for item in start..start + size - 1 {
+    comparisons.extend([win(item, item + 1, wins), win(item + 1, item)])
+  }
+
+  comparisons
 }
 
 const signs = ascii_set("<=>")

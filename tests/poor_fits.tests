@@ -1,7 +1,7 @@
 // The concern for two items whose results together are far from what the ranking expects.
 
 import bradleyterry { Comparison, Concern, Ranking, fit, tie }
-import ./helpers { Drawn, comparisons_of, numbered_results, series }
+import ./helpers { Drawn, comparisons_of, most, numbered_results, series, with_huge_counts }
 
 fn circle() -> List<Comparison<Text>> {
   series("A", "C", 30, 10) + series("C", "B", 90, 10) + series("B", "A", 90, 10)
@@ -101,8 +101,7 @@ test "that holds when counts of 1 are mixed with counts in the billions" (
   drawn: List<Drawn>,
   ties_as_halves: Bool,
 ) {
-  var comparisons = comparisons_of(drawn)
-  for edit c in comparisons { c.count = [u32(1), 4_294_967_295, 1, 1000][Int(c.count) % 4] }
+  comparisons = with_huge_counts(comparisons_of(drawn), [1, most, 1, 1000])
   expect_concerns_match(comparisons, ties_as_halves)
 }
 

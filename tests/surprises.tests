@@ -1,5 +1,5 @@
 import bradleyterry { Comparison, fit, tie, win }
-import ./helpers { Drawn, comparisons_of, results }
+import ./helpers { Drawn, comparisons_of, ladder, results }
 
 test "an upset comes before a tie, and a tie before the usual result" {
   comparisons = [win(1, 2, 7), tie(1, 2, 2), win(2, 1)]
@@ -77,18 +77,8 @@ test "of two pools with the same results, the earlier result is listed first" (d
   }
 }
 
-// Each item beats the next at odds of a billion to 1.
-fn steep_ladder(steps: Int) -> List<Comparison<Int>> {
-  var comparisons = List<Comparison<Int>>()
-  for item in 0..steps {
-    comparisons.extend([win(item, item + 1, 1_000_000_000), win(item + 1, item)])
-  }
-
-  comparisons
-}
-
 test "the greater of two upsets comes first, though both chances round to 0" {
-  ranking = fit([win(50, 0), win(60, 0)] + steep_ladder(60))
+  ranking = fit([win(50, 0), win(60, 0)] + ladder(61, 1_000_000_000))
   expect ranking.most_surprising(2).map(s => (s.index, s.chance)) == [(1, 0.0), (0, 0.0)]
 }
 
@@ -100,7 +90,7 @@ test "wins are listed by how far the winner trails, however far that is" (
   wins: List<(Rung, Rung)>,
 ) {
   drawn = wins.first_items(20).filter(((a, b)) => a != b).map(((a, b)) => win(Int(a), Int(b)))
-  comparisons = drawn + steep_ladder(80)
+  comparisons = drawn + ladder(81, 1_000_000_000)
   ranking = fit(comparisons)
   leads = ranking.most_surprising(comparisons.size).map(s => {
     ranking.lead(s.comparison.first, s.comparison.second)?.value else panic("they're in one tier")
