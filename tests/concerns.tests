@@ -29,7 +29,7 @@ test "a newcomer who could be anywhere on a ladder is a concern" {
   expect lead.value.is_near(2.9957, 5e-5) and lead.standard_error.is_near(1.0247, 5e-5)
 }
 
-test "the concern says where to find the item" {
+test "the concern for a barely known item says where to find it" {
   expect "{Concern.barely_known(2, 1, 6)}"
     == "pools[2].tiers[1].standings[6] has a standard error over 10"
 }

@@ -82,20 +82,20 @@ fn expect_lists_match(comparisons: [Comparison<Int>], ties_as_halves: Bool) {
   }
 }
 
-test "each list is what a plain reading of the rules gives" (
+test "each list against a control is what a plain reading of the rules gives" (
   drawn: List<Drawn>,
   ties_as_halves: Bool,
 ) {
   expect_lists_match(comparisons_of(drawn), ties_as_halves)
 }
 
-test "so is one with every kind of lead, or with errors in the thousands" {
+test "a list against a control follows the rules for every kind of lead, and for huge errors" {
   text = each("0>5*0 1>2 2>3*30 3>2*9 1>4 3>0", "0<1 0>1*49 2=0!*12 1=2!*12 0=1!*176 3=0")
   expect_lists_match(numbered_results(text), each(false, true))
 }
 
 // Most drawn results determine an order advantage, so these are bent to leave it out more often.
-test "so is one in which the order could explain the results" (
+test "a list against a control follows the rules when the order could explain the results" (
   drawn: List<Drawn>,
   ties_as_halves: Bool,
 ) {

@@ -24,7 +24,7 @@ fn three_rivals() -> Ranking<Text> {
   fit(series("A", "C", 30, 10) + series("B", "C", 12, 8) + series("D", "C", 5, 20))
 }
 
-test "the others are listed strongest first, each with its lead over the control" {
+test "a control's rivals are listed strongest first, each with its lead over it" {
   ranking = three_rivals()
   expect report(ranking)
     == "A 1.0986 ± 0.3651 better, B 0.4055 ± 0.4564 unclear, D -1.3863 ± 0.5000 worse"
@@ -45,7 +45,7 @@ test "there's no list for a control that the ranking doesn't have" {
   expect fit(List<Comparison<Text>>()).against("C") is none
 }
 
-test "the line is at two standard errors, and a larger lead can be less clear" {
+test "a verdict's line is at two standard errors, and a larger lead can be less clear" {
   ranking = fit(
     series("A", "C", 8, 1)
       + series("B", "C", 23, 11)

@@ -22,7 +22,7 @@ test "halves are only a concern if the results forced them" {
   expect forced.ties == :counted_as_halves and forced.concerns() == [:ties_counted_as_halves]
 }
 
-test "a tie has no chance of its own, though the results could give it one" {
+test "with halves, a tie has no chance of its own, though the results could give it one" {
   ranking = fit(tasting(1), ties_as_halves: true)
   expect is_about(lead_of_a(ranking), 0.5909, 0.2078)
   some(:chances(chances)) = ranking.predict("A", "B") else panic("they're in one tier")
@@ -49,7 +49,7 @@ test "an order advantage is fitted along with halves" {
   expect chances.first_wins.is_near(0.7, 5e-5) and ranking.concerns() == []
 }
 
-test "asking changes no answer if there's no tie, or if the results force halves" (
+test "asking for halves changes no answer if there's no tie, or if the results force halves" (
   drawn: List<Drawn>,
   keeps_ties: Bool,
 ) {
@@ -100,6 +100,8 @@ test "no loss raises the loser's lead, whatever the results" (drawn: List<Drawn>
   expect_no_loss_raises_a_lead(unordered(drawn))
 }
 
-test "nor does it when counts of 1 are mixed with counts in the billions" (drawn: List<Drawn>) {
+test "no loss raises the loser's lead when counts of 1 are mixed with counts in the billions" (
+  drawn: List<Drawn>,
+) {
   expect_no_loss_raises_a_lead(with_huge_counts(unordered(drawn)))
 }

@@ -129,7 +129,7 @@ fn any_order(edit rng: random.Rng, winner: Int, loser: Int, is_tie: Bool) -> Com
   }
 }
 
-test "so it is when several pools and tiers share it" {
+test "a term that several pools and tiers share is fitted exactly when the results limit it" {
   var rng = random.new(each(1, 2, 3))
   for _ in 0..2000 {
     expect_fits_what_is_limited(rings(edit rng), 5, can_any_drift)

@@ -70,7 +70,7 @@ test "a change to just an outcome, an order or a count gives new choices" {
   expect Set.of(lists).size == changes.size
 }
 
-test "the same input and request give the same list" (drawn: List<Drawn>) {
+test "the same input and request give the same suggestions" (drawn: List<Drawn>) {
   comparisons = comparisons_of(drawn)
   expect fit(comparisons).suggestions(10, 2) == fit(comparisons).suggestions(10, 2)
 }

@@ -1,7 +1,7 @@
 import bradleyterry { Comparison, fit, in_order }
 import ./helpers { results, strength_of }
 
-fn verdict(text: Str) -> Str {
+fn order_advantage_for(text: Str) -> Str {
   match fit(results(text)).order_advantage {
     :estimated(_) => "estimated"
     :no_ordered_results => "no ordered results"
@@ -10,7 +10,7 @@ fn verdict(text: Str) -> Str {
   }
 }
 
-test verdict {
+test order_advantage_for {
   "a>b b>a"                                 => "no ordered results"
   "a>b! b>c c>b"                            => "no ordered results"
   "a>b! a<b!"                               => "confounded"
@@ -40,7 +40,7 @@ test "a pair that met both ways round splits its leads into strength and order" 
 }
 
 // The American League East in 1987, as fitted in Agresti's Categorical Data Analysis.
-test "it gives the published home advantage of a baseball season" {
+test "a fit gives the published home advantage of a baseball season" {
   // Each row is a home team's wins and losses against each visitor.
   games = [
     [(0, 0), (4, 3), (4, 2), (4, 3), (6, 1), (4, 2), (6, 0)],

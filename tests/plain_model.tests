@@ -184,15 +184,15 @@ test "a fit is the peak of the likelihood, with the errors that its curvature gi
   expect_matches(comparisons_of(drawn), 6)
 }
 
-test "so is a fit in which halves were asked for" (drawn: List<Drawn>) {
+test "a fit with halves matches the plain model" (drawn: List<Drawn>) {
   expect_matches(comparisons_of(drawn), 6, ties_as_halves: true)
 }
 
-test "so is a fit in which equals nearly always tie" {
+test "a fit in which equals nearly always tie matches the plain model" {
   expect_matches(numbered_results("0=2! 2=4*13 0=3*56 0<1! 0<4! 2=1!*77 4<1*7 1<3!*2"), 5)
 }
 
-test "so is a fit whose errors are in the thousands, where their limit begins to show" {
+test "errors in the thousands, where their limit begins to show, match the plain model" {
   expect_matches(numbered_results("0<1 0>1*49 2=0!*12 1=2!*12 0=1!*176 3=0"), 4)
 }
 
@@ -208,12 +208,12 @@ fn simulated(edit rng: random.Rng, item_count: Int, size: Size) -> List<Comparis
   })
 }
 
-test "so is the fit of a league" {
+test "the fit of a league matches the plain model" {
   var rng = random.new(each(1, 2))
   expect_matches(simulated(edit rng, 40, each(70, 200)), 40)
 }
 
-test "so is the fit of three leagues that share the terms, where one league beat another" {
+test "three leagues that share the terms match the plain model, though one beat another" {
   var rng = random.new(each(1, 2))
   var comparisons: List<Comparison<Int>> = [in_order(0, 8, :first_won)]
   for start in [0, 8, 16] {

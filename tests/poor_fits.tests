@@ -27,7 +27,7 @@ test "a circle is only a concern once its gaps are over the line" {
   expect fit(comparisons + [tie<Text>("A", "D")]).concerns().size == count
 }
 
-test "the concern says where to find the items" {
+test "the concern for a poor fit says where to find its items" {
   expect "{Concern.poor_fit(2, 1, 3, 6)}"
     == "the results between standings[3] and standings[6] of pools[2].tiers[1] are far from what "
       + "the ranking expects"
@@ -97,7 +97,7 @@ test "any tier with a pair that fits badly has one concern, which leads to its w
   expect_concerns_match(comparisons_of(drawn) + more + bridge, ties_as_halves)
 }
 
-test "that holds when counts of 1 are mixed with counts in the billions" (
+test "poor fits are found when counts of 1 are mixed with counts in the billions" (
   drawn: List<Drawn>,
   ties_as_halves: Bool,
 ) {

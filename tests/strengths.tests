@@ -11,7 +11,7 @@ test "two items get the log of their odds, and its textbook standard error" {
 }
 
 // Stigler's citations among four journals, as fitted in Agresti's Categorical Data Analysis.
-test "it gives the published strengths of four journals" {
+test "a fit gives the published strengths of four journals" {
   cited = [[0, 730, 498, 221], [33, 0, 68, 17], [320, 813, 0, 142], [284, 276, 325, 0]]
   var comparisons = List<Comparison<Int>>()
   for a, row in cited {

@@ -158,7 +158,7 @@ test "suggestions follow the rules, and a lower limit gives the start of the lis
   expect_follows_rules(comparisons_of(drawn), max_appearances, unavailable)
 }
 
-test "they do so among many small pools and tiers" (seed: u32) {
+test "suggestions follow the rules among many small pools and tiers" (seed: u32) {
   set_time_limit(120s)
   var rng = random.new(seed)
   for max_appearances in [1, 1, 2, 2, 3, no_limit] {

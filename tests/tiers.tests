@@ -62,7 +62,7 @@ test "pools and tiers follow the chains of results" (drawn: List<Drawn>) {
   expect_follows_chains(comparisons_of(drawn))
 }
 
-test "they do so for every pattern of wins among four items" {
+test "pools and tiers follow the chains for every pattern of wins among four items" {
   for pattern in 0..4096 {
     var comparisons = List<Comparison<Int>>()
     for a in 0..4 {

@@ -1,7 +1,7 @@
 import bradleyterry { fit, tie, win }
 import ./helpers { numbered_results, results, strength_of }
 
-fn verdict(text: Str) -> Str {
+fn handling_of_ties(text: Str) -> Str {
   match fit(results(text)).ties {
     :estimated(_) => "estimated"
     :no_ties => "no ties"
@@ -10,7 +10,7 @@ fn verdict(text: Str) -> Str {
   }
 }
 
-test verdict {
+test handling_of_ties {
   "a>b b>a"                  => "no ties"
   "a=b"                      => "halves"
   "a>b a=b"                  => "halves"
