@@ -2,19 +2,20 @@
 
 pub module
 
-part comparisons, ranking, predictions, contrasts, surprises, concerns, suggestions
+part comparisons, numbering, ranking, predictions, contrasts, surprises, concerns, suggestions
 part rules, promises, ranking_lemmas, contrast_lemmas
 
 import random
 import ./fitting/chains { both_ways, connects, leads_to }
+import ./fitting/fitted { Fitted }
 import ./fitting/groups
 import ./fitting/links { Links }
 import ./fitting/matchups { Matchup, Merger, Steps }
 import ./fitting/misfits { Misfit }
-import ./fitting/model { ByOutcome, Pairing, Parameters, Sample, Term }
+import ./fitting/model { ByOutcome, Pairing, Parameters }
 import ./fitting/newton { Solution }
 import ./fitting/order_check { OrderCheck, Passing }
-import ./fitting/support { Cycles, OrderSupport, TieSupport }
+import ./fitting/support { OrderSupport, TieSupport }
 import ./planning/filling
 import ./planning/history { History }
 import ./planning/joining
@@ -65,7 +66,6 @@ pub fn fit<Item: Key + Copy + Owned>(
   max_tier_size: Size = default_max_tier_size,
   ties_as_halves: Bool = false,
 ) -> Ranking<Item> fails Problem {
-  claim if comparisons.any(c => c.first == c.second) { fails }
   claim (fails :too_many_comparisons) == (comparisons.size > max_comparisons)
   claim (fails :compared_with_itself(_))
     == (comparisons.size <= max_comparisons and comparisons.any(c => c.first == c.second))
@@ -112,112 +112,22 @@ pub fn fit<Item: Key + Copy + Owned>(
 
   if comparisons.size > max_comparisons { fail :too_many_comparisons }
   if comparisons.find_where(c => c.first == c.second) is some(at) { fail :compared_with_itself(at) }
-  fit_within(comparisons, max_steps, max_tier_size, ties_as_halves)
+  fit_with_step_limit(comparisons, max_tier_size, ties_as_halves, max_steps)
 }
 
-fn fit_within<Item: Key + Copy + Owned>(
+// The rest of `fit`. It's only a function of its own so that tests can lower the limit on the
+// search's steps.
+fn fit_with_step_limit<Item: Key + Copy + Owned>(
   comparisons: [Comparison<Item>],
+  max_tier_size: Size,
+  ties_as_halves: Bool,
   step_limit: Size,
-  max_tier_size: Size = default_max_tier_size,
-  ties_as_halves: Bool = false,
 ) -> Ranking<Item> fails Problem {
-  items = tallies(comparisons)
-  numbered = numbered_by(items, comparisons)
-  matchups = merged(numbered)
-  links = Links.new(items.size, matchups)
-  largest_tier = links.largest_tier_size()
-  proof {
-    numbers_keep_chains(items, comparisons, numbered, links.arrows, :all)
-    tier_sizes_follow_chains(items, links, comparisons, max_tier_size)
-    tier_sizes_follow_chains(items, links, comparisons, largest_tier - 1)
-    tier_sizes_follow_chains(items, links, comparisons, largest_tier)
-  }
+  numbered = Numbered.new(comparisons)
 
   // Only the work up to here takes time and memory in proportion to the input.
-  if largest_tier > max_tier_size { fail :tier_too_large(largest_tier, max_tier_size) }
-
-  // A result between tiers becomes certain as they move apart, so it says nothing about strengths.
-  inside_tiers = matchups.filter(m => links.tier_of[m.first] == links.tier_of[m.second])
-  cycles = Cycles.new(items.size, inside_tiers)
-  order_support = cycles.order_support()
-  tie_support = cycles.tie_support(fits_order: order_support is :determined, ties_as_halves)
-  var terms = List<Term>()
-  if order_support is :determined { terms.push(:order) }
-  if tie_support is :determined { terms.push(:tie) }
-
-  samples = inside_tiers.map(matchup => Sample.new(matchup, terms))
-  solution = newton.most_likely(samples, links, terms, step_limit) else fail :did_not_converge
-  pools = arrange(items, links, solution)
-  proof {
-    each_item_is_listed(pools, items, links, comparisons)
-    places_follow_chains(pools, items, links, comparisons)
-    tallies_stay_exact(pools, items, links, comparisons)
-  }
-
-  order_check = if order_support.is_left_out() {
-    check = OrderCheck.new(items.size, matchups)
-    proof check_follows_input(check, items, comparisons, numbered)
-    some(check)
-  } else {
-    none
-  }
-
-  Ranking {
-    pools,
-    order_advantage: order_advantage_of(solution, order_support),
-    ties: ties_of(solution, tie_support),
-    items,
-    comparisons: numbered,
-    links,
-    solution,
-    order_check,
-    misfits: misfits.worst_of_each_tier(samples, solution.parameters, links),
-    input: proof_only(comparisons),
-  }
-}
-
-fn numbered_by<Item: Key + Copy + Owned>(
-  items: Map<Item, Tally>,
-  comparisons: [Comparison<Item>],
-) -> List<Comparison<Int>> {
-  claim is_numbering(result, items, comparisons)
-
-  comparisons.map(c => c.renamed(item => items.position(item) else panic("it was tallied")))
-}
-
-fn merged(comparisons: [Comparison<Int>]) -> List<Matchup> {
-  claim every a: Int {
-    every b: Int {
-      every steps: Steps {
-        result.any(m => m.has_arrow(a, b, steps)) == has_step(comparisons, a, b, steps)
-      }
-    }
-  }
-
-  var merger = Merger.new()
-  for at, comparison in comparisons {
-    invariant every a: Int {
-      every b: Int {
-        every steps: Steps {
-          merger.has_arrow(a, b, steps) == has_step(comparisons[..at], a, b, steps)
-        }
-      }
-    }
-
-    merger.add(as_matchup(comparison))
-  }
-
-  merger.matchups()
-}
-
-fn as_matchup(comparison: Comparison<Int>) -> Matchup {
-  Comparison { first, second, is_ordered, .. } = comparison
-  var matchup = Matchup { first, second, is_ordered }
-  match comparison.outcome {
-    :first_won => matchup.first_wins = comparison.count
-    :second_won => matchup.second_wins = comparison.count
-    :tie => matchup.ties = comparison.count
-  }
-
-  matchup
+  numbered.check_tier_sizes(max_tier_size)
+  fitted = Fitted.new(numbered.matchups, numbered.links, ties_as_halves, step_limit)
+    else fail :did_not_converge
+  Ranking.new(numbered, fitted)
 }

@@ -2,10 +2,14 @@
 
 import ./tests/helpers { ladder, numbered_results }
 
+fn fit_in_steps(comparisons: [Comparison<Int>], step_limit: Size) -> Ranking<Int> {
+  fit_with_step_limit(comparisons, default_max_tier_size, ties_as_halves: false, step_limit)
+}
+
 test "a search that hasn't settled gives no ranking" {
   comparisons = numbered_results("1>2*30 2>1 2>3*5 3>1")
-  expect fit_within(comparisons, each(0, 1, 4)) fails :did_not_converge
-  expect fit_within(comparisons, 15) succeeds
+  expect fit_in_steps(comparisons, each(0, 1, 4)) fails :did_not_converge
+  expect fit_in_steps(comparisons, 15) succeeds
 }
 
 // This took 600 steps when the damping was in proportion to the last step's length.
@@ -16,7 +20,7 @@ test "damping doesn't slow the search to a crawl" {
     5>8!*2 7>1!*most 4=6! 9=2! 3>6! 7<10!*1000000 7>6!*1000000 3>9!*most 2>0!*2 0<2! 2>1!
     """
 
-  expect fit_within(numbered_results(text), 100) succeeds
+  expect fit_in_steps(numbered_results(text), 100) succeeds
 }
 
 // A group could be anywhere in the lower half of a steep ladder. All its results are so one-sided
@@ -33,5 +37,5 @@ test "many results that say nothing don't slow the search to a crawl" (seed: u32
     comparisons.push(win(-at, size))
   }
 
-  expect fit_within(comparisons, 60) succeeds
+  expect fit_in_steps(comparisons, 60) succeeds
 }

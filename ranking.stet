@@ -35,6 +35,30 @@ pub type Ranking<Item: Key + Copy + Owned> {
   claim (@order_check is not none) == @order_advantage.is_left_out()
   claim if @order_check is some(check) { is_check_of(check, @items, @input) }
 
+fn Ranking.new(take numbered: Numbered<Item>, take fitted: Fitted) -> Ranking<Item> {
+  order_check = if fitted.order_support.is_left_out() { numbered.order_check() } else { none }
+  Numbered { items, comparisons, links, input, .. } = take numbered
+  pools = arrange(items, links, fitted.solution)
+  proof {
+    each_item_is_listed(pools, items, links, input)
+    places_follow_chains(pools, items, links, input)
+    tallies_stay_exact(pools, items, links, input)
+  }
+
+  Ranking {
+    pools,
+    order_advantage: order_advantage_of(fitted.solution, fitted.order_support),
+    ties: ties_of(fitted.solution, fitted.tie_support),
+    items,
+    comparisons,
+    links,
+    solution: fitted.solution,
+    order_check,
+    misfits: fitted.misfits,
+    input,
+  }
+}
+
 // Items that are linked by chains of comparisons. Its tiers are listed from the top level down.
 pub data Pool<Item: Owned> { tiers: List<Tier<Item>> }
 

@@ -119,6 +119,17 @@ spec fn is_numbering<Item: Key + Copy + Owned>(
   }
 }
 
+// The matchups have the same wins and ties as the comparisons, for any kind of step.
+spec fn are_matchups_of(matchups: [Matchup], comparisons: [Comparison<Int>]) -> Bool {
+  every a: Int {
+    every b: Int {
+      every steps: Steps {
+        matchups.any(m => m.has_arrow(a, b, steps)) == has_step(comparisons, a, b, steps)
+      }
+    }
+  }
+}
+
 spec fn has_same_chains<Item: Key + Copy + Owned>(
   arrows: [(Int, Int)],
   items: Map<Item, Tally>,
