@@ -49,8 +49,7 @@ pub fn Ranking.concerns(self) -> List<Concern> {
       and @pools[0].tiers.size <= 1
       and not @order_advantage.is_left_out()
       and @ties is :estimated(_) | :no_ties | :halves_as_asked
-      and @pools[0].tiers.all(tier => not tier.standings.any(s => s.has_error_over(10.0)))
-      and @misfits.is_empty())
+      and @is_untroubled(0, 0))
 
   // A table that comes with no warning has no strength that's barely known.
   claim if result.is_empty() {
@@ -76,36 +75,37 @@ pub fn Ranking.concerns(self) -> List<Concern> {
   if @order_advantage is :confounded { concerns.push(:order_confounded) }
   if @order_advantage is :unbounded { concerns.push(:order_unbounded) }
   if @ties is :counted_as_halves { concerns.push(:ties_counted_as_halves) }
-  concerns + barely_known_in(@pools) + @misfits.map(misfit => @poor_fit(misfit))
+  concerns + @tier_concerns()
 }
 
-fn Ranking.poor_fit(self, misfit: Misfit) -> Concern {
-  tier = @links.tier_of[misfit.one]
-  pool_at = @links.pool_of[tier]
-  tier_at = @links.pools[pool_at].partition_point(earlier => earlier < tier)
-  standings = @pools[pool_at].tiers[tier_at].standings
-  (one, other) = (@row_in(standings, misfit.one), @row_in(standings, misfit.other))
-  :poor_fit(pool_at, tier_at, min(one, other), max(one, other))
-}
-
-fn Ranking.row_in(self, standings: [Standing<Item>], number: Size) -> Int {
-  standings.find_where(s => s.item == @items.key_at(number)) else panic("it's in that tier")
-}
-
-// One concern for each tier that has a barely known strength.
-fn barely_known_in<Item: Owned>(pools: [Pool<Item>]) -> List<Concern> {
-  claim result.is_empty() == every pool in pools {
-    every tier in pool.tiers { not tier.standings.any(s => s.has_error_over(max_error)) }
+// A concern for each tier that has a barely known strength, and then for each that has a poor fit.
+fn Ranking.tier_concerns(self) -> List<Concern> {
+  claim result.is_empty() == every pool_at, pool in @pools {
+    every tier_at in 0..pool.tiers.size { @is_untroubled(pool_at, tier_at) }
   }
 
-  var concerns = List<Concern>()
-  for pool_at, pool in pools {
+  var barely_known = List<Concern>(), poor_fits = List<Concern>()
+  for pool_at, pool in @pools {
+    invariant (barely_known.is_empty() and poor_fits.is_empty()) == every done in 0..pool_at {
+      every tier_at in 0..@pools[done].tiers.size { @is_untroubled(done, tier_at) }
+    }
+
+    spec had_none = barely_known.is_empty() and poor_fits.is_empty()
     for tier_at, tier in pool.tiers {
-      if tier.least_known_row() is some(row) { concerns.push(:barely_known(pool_at, tier_at, row)) }
+      invariant (barely_known.is_empty() and poor_fits.is_empty())
+        == (had_none and every done in 0..tier_at { @is_untroubled(pool_at, done) })
+
+      if tier.least_known_row() is some(row) {
+        barely_known.push(:barely_known(pool_at, tier_at, row))
+      }
+
+      if @worst_fitting_rows(pool_at, tier_at) is some((row, other_row)) {
+        poor_fits.push(:poor_fit(pool_at, tier_at, row, other_row))
+      }
     }
   }
 
-  concerns
+  barely_known + poor_fits
 }
 
 // The row with the largest standard error, if that's over `max_error`.
@@ -132,43 +132,14 @@ fn Tier.least_known_row<Item: Owned>(self) -> Int? {
   worst
 }
 
-spec fn Standing.has_error_over<Item: Owned>(self, limit: F64) -> Bool {
-  @strength is some(strength) and strength.standard_error > limit
+// The rows of the tier's worst pair, in order, if that pair fits badly.
+fn Ranking.worst_fitting_rows(self, pool_at: Int, tier_at: Int) -> (Int, Int)? {
+  misfit = try @misfits.get(@links.pools[pool_at][tier_at])
+  standings = @pools[pool_at].tiers[tier_at].standings
+  (one, other) = (@row_in(standings, misfit.one), @row_in(standings, misfit.other))
+  (min(one, other), max(one, other))
 }
 
-// All the items, strongest first, if the comparisons put them on one scale. Otherwise it's none,
-// and `pools` has what can be said.
-pub fn Ranking.single_table(self) -> [Standing<Item>]? {
-  claim (result is not none)
-    == (@input.size > 0 and every a: Item {
-      every b: Item {
-        if is_named(a, @input) and is_named(b, @input) { wins_lead(@input, a, b) }
-      }
-    })
-
-  claim if result is some(standings) {
-    identical(standings, @pools[0].tiers[0].standings)
-      and every item: Item { standings.any(s => s.item == item) == is_named(item, @input) }
-  }
-
-  // The proof compares the first item with one of a second pool, a second tier and its own tier.
-  spec first = Place { pool: 0, tier: 0, row: 0 }
-  prove if @input.size > 0 { is_named(@input[0].first, @input) and first.is_in(@pools) }
-  prove if @pools.size > 1 {
-    Place { ..first, pool: 1 }.holds(@pools, @pools[1].tiers[0].standings[0].item)
-  }
-
-  prove if @pools.size > 0 and @pools[0].tiers.size > 1 {
-    Place { ..first, tier: 1 }.holds(@pools, @pools[0].tiers[1].standings[0].item)
-  }
-
-  prove if @pools.size > 0 {
-    every row, standing in @pools[0].tiers[0].standings {
-      Place { ..first, row }.holds(@pools, standing.item)
-    }
-  }
-
-  [pool] = @pools else return none
-  [tier] = pool.tiers else return none
-  tier.standings
+fn Ranking.row_in(self, standings: [Standing<Item>], number: Size) -> Int {
+  standings.find_where(s => s.item == @items.key_at(number)) else panic("it's in that tier")
 }

@@ -13,7 +13,8 @@ pub type Ranking<Item: Key + Copy + Owned> {
   links: Links,
   solution: Solution,
   order_check: OrderCheck?,
-  misfits: List<Misfit>,
+  // By the number that `links` gives each tier.
+  misfits: Map<Int, Misfit>,
   // What was passed to `fit`.
   input: ProofOnly<List<Comparison<Item>>>,
 }
@@ -57,6 +58,43 @@ fn Ranking.new(take numbered: Numbered<Item>, take fitted: Fitted) -> Ranking<It
     misfits: fitted.misfits,
     input,
   }
+}
+
+// All the items, strongest first, if the comparisons put them on one scale. Otherwise it's none,
+// and `pools` has what can be said.
+pub fn Ranking.single_table(self) -> [Standing<Item>]? {
+  claim (result is not none)
+    == (@input.size > 0 and every a: Item {
+      every b: Item {
+        if is_named(a, @input) and is_named(b, @input) { wins_lead(@input, a, b) }
+      }
+    })
+
+  claim if result is some(standings) {
+    identical(standings, @pools[0].tiers[0].standings)
+      and every item: Item { standings.any(s => s.item == item) == is_named(item, @input) }
+  }
+
+  // The proof compares the first item with one of a second pool, a second tier and its own tier.
+  spec first = Place { pool: 0, tier: 0, row: 0 }
+  prove if @input.size > 0 { is_named(@input[0].first, @input) and first.is_in(@pools) }
+  prove if @pools.size > 1 {
+    Place { ..first, pool: 1 }.holds(@pools, @pools[1].tiers[0].standings[0].item)
+  }
+
+  prove if @pools.size > 0 and @pools[0].tiers.size > 1 {
+    Place { ..first, tier: 1 }.holds(@pools, @pools[0].tiers[1].standings[0].item)
+  }
+
+  prove if @pools.size > 0 {
+    every row, standing in @pools[0].tiers[0].standings {
+      Place { ..first, row }.holds(@pools, standing.item)
+    }
+  }
+
+  [pool] = @pools else return none
+  [tier] = pool.tiers else return none
+  tier.standings
 }
 
 // Items that are linked by chains of comparisons. Its tiers are listed from the top level down.

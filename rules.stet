@@ -167,6 +167,17 @@ spec fn follows_chains<Item: Key + Copy + Owned>(
   }
 }
 
+spec fn Standing.has_error_over<Item: Owned>(self, limit: F64) -> Bool {
+  @strength is some(strength) and strength.standard_error > limit
+}
+
+// Whether this tier has no barely known strength, and no pair of it was found to fit badly.
+spec fn Ranking.is_untroubled(self, pool: Int, tier: Int) -> Bool {
+  Place { pool, tier, row: 0 }.is_in(@pools)
+    and not @pools[pool].tiers[tier].standings.any(s => s.has_error_over(10.0))
+    and not @misfits.has(@links.pools[pool][tier])
+}
+
 // Whether this is the kind of lead that the chains between the item and the control call for.
 spec fn Lead.follows_chains<Item: Key + Copy + Owned>(
   self,

@@ -11,7 +11,7 @@ pub data Fitted {
   order_support: OrderSupport,
   tie_support: TieSupport,
   solution: Solution,
-  misfits: List<Misfit>,
+  misfits: Map<Int, Misfit>,
 }
 
 // Returns none if the search hasn't settled after `max_steps`.

@@ -12,8 +12,12 @@ const max_gap = 2.5 + 1e-9
 // of the number of their results.
 pub data Misfit { one: Size, other: Size, gap: F64 }
 
-// The worst pair of each tier that has one that fits badly, in the order of the pools and tiers.
-pub fn worst_of_each_tier(samples: [Sample], parameters: Parameters, links: Links) -> List<Misfit> {
+// The worst pair of each tier that has one that fits badly, by the tier's number.
+pub fn worst_of_each_tier(
+  samples: [Sample],
+  parameters: Parameters,
+  links: Links,
+) -> Map<Int, Misfit> {
   var worst = Map<Int, Misfit>()
   for (one, other), meetings in meetings_by_pair(samples, parameters) {
     gap = meetings.excess.abs() / meetings.count.sqrt()
@@ -21,7 +25,7 @@ pub fn worst_of_each_tier(samples: [Sample], parameters: Parameters, links: Link
     if gap > (worst.get(tier)?.gap else max_gap) { worst[tier] = Misfit { one, other, gap } }
   }
 
-  links.pools.flat_map(tiers => tiers.filter_map(tier => worst.get(tier)))
+  worst
 }
 
 // All of a pair's results, in any order. `excess` is the score of the item with the smaller number,
