@@ -3,7 +3,7 @@
 pub module
 
 part comparisons, numbering, ranking, predictions, contrasts, surprises, concerns, suggestions
-part rules, promises, ranking_lemmas, contrast_lemmas
+part rules, promises, ranking_lemmas, contrast_lemmas, suggestion_lemmas
 
 import random
 import ./fitting/chains { both_ways, connects, leads_to }

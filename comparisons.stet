@@ -81,28 +81,3 @@ fn Tally.add<Item: Owned>(edit self, comparison: Comparison<Item>, own_win: Outc
     @losses += comparison.count
   }
 }
-
-spec fn is_named<Item: Key + Copy + Owned>(item: Item, comparisons: [Comparison<Item>]) -> Bool {
-  comparisons.any(c => c.first == item or c.second == item)
-}
-
-spec fn is_exact<Item: Key + Copy + Owned>(
-  tally: Tally,
-  item: Item,
-  comparisons: [Comparison<Item>],
-) -> Bool {
-  tally.wins == total(item, comparisons, :first_won, :second_won)
-    and tally.losses == total(item, comparisons, :second_won, :first_won)
-    and tally.ties == total(item, comparisons, :tie, :tie)
-}
-
-// How often the item was first with one outcome, or second with another.
-spec fn total<Item: Key + Copy + Owned>(
-  item: Item,
-  comparisons: [Comparison<Item>],
-  as_first: Outcome,
-  as_second: Outcome,
-) -> Int {
-  comparisons.sum(c => Int(c.count) * Int(c.first == item and c.outcome == as_first))
-    + comparisons.sum(c => Int(c.count) * Int(c.second == item and c.outcome == as_second))
-}

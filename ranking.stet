@@ -75,23 +75,7 @@ pub fn Ranking.single_table(self) -> [Standing<Item>]? {
       and every item: Item { standings.any(s => s.item == item) == is_named(item, @input) }
   }
 
-  // The proof compares the first item with one of a second pool, a second tier and its own tier.
-  spec first = Place { pool: 0, tier: 0, row: 0 }
-  prove if @input.size > 0 { is_named(@input[0].first, @input) and first.is_in(@pools) }
-  prove if @pools.size > 1 {
-    Place { ..first, pool: 1 }.holds(@pools, @pools[1].tiers[0].standings[0].item)
-  }
-
-  prove if @pools.size > 0 and @pools[0].tiers.size > 1 {
-    Place { ..first, tier: 1 }.holds(@pools, @pools[0].tiers[1].standings[0].item)
-  }
-
-  prove if @pools.size > 0 {
-    every row, standing in @pools[0].tiers[0].standings {
-      Place { ..first, row }.holds(@pools, standing.item)
-    }
-  }
-
+  proof first_places_are_held(self)
   [pool] = @pools else return none
   [tier] = pool.tiers else return none
   tier.standings

@@ -298,3 +298,28 @@ proof fn tier_sizes_follow_chains<Item: Key + Copy + Owned>(
     pigeonhole(group.items, item => items.position(item) else 0, links.tiers[tier])
   }
 }
+
+// The proof about `single_table` compares the first item with one of a second pool, a second tier
+// and its own tier.
+proof fn first_places_are_held<Item: Key + Copy + Owned>(ranking: Ranking<Item>) {
+  spec first = Place { pool: 0, tier: 0, row: 0 }
+  spec pools = ranking.pools
+
+  claim if ranking.input.size > 0 {
+    is_named(ranking.input[0].first, ranking.input) and first.is_in(pools)
+  }
+
+  claim if pools.size > 1 {
+    Place { ..first, pool: 1 }.holds(pools, pools[1].tiers[0].standings[0].item)
+  }
+
+  claim if pools.size > 0 and pools[0].tiers.size > 1 {
+    Place { ..first, tier: 1 }.holds(pools, pools[0].tiers[1].standings[0].item)
+  }
+
+  claim if pools.size > 0 {
+    every row, standing in pools[0].tiers[0].standings {
+      Place { ..first, row }.holds(pools, standing.item)
+    }
+  }
+}

@@ -2,6 +2,31 @@
 
 part of bradleyterry
 
+spec fn is_named<Item: Key + Copy + Owned>(item: Item, comparisons: [Comparison<Item>]) -> Bool {
+  comparisons.any(c => c.first == item or c.second == item)
+}
+
+spec fn is_exact<Item: Key + Copy + Owned>(
+  tally: Tally,
+  item: Item,
+  comparisons: [Comparison<Item>],
+) -> Bool {
+  tally.wins == total(item, comparisons, :first_won, :second_won)
+    and tally.losses == total(item, comparisons, :second_won, :first_won)
+    and tally.ties == total(item, comparisons, :tie, :tie)
+}
+
+// How often the item was first with one outcome, or second with another.
+spec fn total<Item: Key + Copy + Owned>(
+  item: Item,
+  comparisons: [Comparison<Item>],
+  as_first: Outcome,
+  as_second: Outcome,
+) -> Int {
+  comparisons.sum(c => Int(c.count) * Int(c.first == item and c.outcome == as_first))
+    + comparisons.sum(c => Int(c.count) * Int(c.second == item and c.outcome == as_second))
+}
+
 // Whether `from` ever beat `to`, or tied with it.
 spec fn beat_or_tied<Item: Key + Copy + Owned>(
   comparisons: [Comparison<Item>],
@@ -223,3 +248,20 @@ spec fn Ranking.has_due_verdict(self, row: Contrast<Item>, control: Item) -> Boo
 
 spec fn Estimate.is_clearly_positive(self) -> Bool { @value > 2.0 * @standard_error }
 spec fn Estimate.is_clearly_negative(self) -> Bool { @value < -(2.0 * @standard_error) }
+
+spec fn Suggestion.has<Item: Key + Copy + Owned>(self, item: Item) -> Bool {
+  @first == item or @second == item
+}
+
+// Whether the item is available, and could appear again after these suggestions.
+spec fn Ranking.is_free(
+  self,
+  item: Item,
+  listed: [Suggestion<Item>],
+  max_appearances: Int,
+  unavailable: [Item],
+) -> Bool {
+  is_named(item, @input)
+    and not unavailable.has(item)
+    and listed.count(s => s.has(item)) < max_appearances
+}

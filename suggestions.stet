@@ -8,23 +8,6 @@ pub type Reason = rounds.Reason
 // A comparison to make, in which `first` should go first.
 pub data Suggestion<Item: Owned> { first: Item, second: Item, reason: Reason }
 
-spec fn Suggestion.has<Item: Key + Copy + Owned>(self, item: Item) -> Bool {
-  @first == item or @second == item
-}
-
-// Whether the item is available, and could appear again after these suggestions.
-spec fn Ranking.is_free(
-  self,
-  item: Item,
-  listed: [Suggestion<Item>],
-  max_appearances: Int,
-  unavailable: [Item],
-) -> Bool {
-  is_named(item, @input)
-    and not unavailable.has(item)
-    and listed.count(s => s.has(item)) < max_appearances
-}
-
 // Returns up to `limit` comparisons to make next. No item is in more than `max_appearances` of
 // them, and those that are `unavailable` are in none.
 //
@@ -81,36 +64,9 @@ pub fn Ranking.suggestions(
     reason: pair.reason,
   })
 
-  // An item appears as often as its number does.
-  prove every item: Item {
-    listed.count(s => s.has(item))
-      == if @items.position(item) is some(number) { round.appearances[number] } else { 0 }
-  } by {
-    counts_agree(listed, item, round.pairs, @items.position(item) else -1)
-  }
-
-  prove every item: Item {
-    if @is_free(item, listed, max_appearances, unavailable) {
-      @items.position(item) is some(number) and round.is_free(number)
-    }
-  }
-
-  prove every a: Item {
-    every b: Item {
-      if not round.is_full()
-          and a != b
-          and @is_free(a, listed, max_appearances, unavailable)
-          and @is_free(b, listed, max_appearances, unavailable) {
-        listed.any(s => s.has(a) and s.has(b))
-      }
-    }
-  } by {
-    (one, other) = (@items.position(a) else 0, @items.position(b) else 0)
-    prove one != other and round.is_free(one) and round.is_free(other)
-    prove not round.can_pair(one, other)
-    prove round.pairs.any(pair => pair.has(one) and pair.has(other))
-    at = round.pairs.find_where(pair => pair.has(one) and pair.has(other)) else 0
-    prove listed[at].has(a) and listed[at].has(b)
+  proof {
+    appearances_follow_numbers(self, listed, round)
+    free_items_are_paired(self, listed, round, unavailable)
   }
 
   listed
@@ -160,19 +116,4 @@ fn Ranking.ranks(self) -> List<Int> {
   }
 
   ranks
-}
-
-proof fn counts_agree<Item: Key + Copy + Owned>(
-  listed: [Suggestion<Item>],
-  item: Item,
-  pairs: [rounds.Pair],
-  number: Int,
-) {
-  require listed.size == pairs.size, every at, s in listed { s.has(item) == pairs[at].has(number) }
-  decreases listed.size
-  claim listed.count(s => s.has(item)) == pairs.count(pair => pair.has(number))
-
-  if listed.size > 0 {
-    counts_agree(listed[..listed.size - 1], item, pairs[..pairs.size - 1], number)
-  }
 }
