@@ -332,3 +332,13 @@ pools and tiers aren't proved, and `fit` would panic if they were wrong.
   and without asking for halves, and finds the known leads of 100 ladders of up to 500 steps. But
   `:did_not_converge` isn't ruled out. Every fit is also checked as it runs: it's only returned once
   its last step moved it by less than a millionth of a standard error, apart from rounding.
+
+## Working on the package
+Run `stet prove --thorough` and `stet test --thorough --scripts` before you land a change.
+
+| Folder | What it holds |
+|-|-|
+| tests/ | The tests that `stet test` runs, as a caller would use the package. A test of a private part sits beside its module. |
+| test/ | Scripts for large inputs, time limits and an importer's proofs, which `--scripts` adds. Two of them need an optimized build, so they build their checks from tests/sorting/. |
+| slow/ | A check that takes minutes. Build and run it by hand when you change the search. |
+| bench/ | A benchmark, which prints times and never fails. |

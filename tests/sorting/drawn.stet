@@ -1,9 +1,10 @@
 // Fits the results of sorts by a judge who is seldom wrong, with a few wild upsets, which spread
 // the strengths hundreds apart, and groups that could be almost anywhere. That should take at most
-// ten times as long as the same pairs with winners by coin toss.
+// ten times as long as the same pairs with winners by coin toss. test/drawn_sorts.sh runs this.
 
 import bradleyterry { Comparison, Outcome, fit, win }
 import random { Rng }
+import ./scores { check_expected_scores }
 
 const size = 2000
 
@@ -55,22 +56,7 @@ fn time_to_fit(results: [Comparison<Int>]) -> Duration {
   start = Clock.monotonic()
   ranking = fit(results)
   took = Clock.monotonic() - start
-
-  var excess = List.filled(size, 0.0)
-  for c in results {
-    some(:chances(chances)) = ranking.predict(c.first, c.second, c.is_ordered) else continue
-    score = match c.outcome {
-      :first_won => 1.0
-      :second_won => 0.0
-      :tie => 0.5
-    }
-
-    difference = score - chances.first_wins - (chances.tie else 0.0) / 2.0
-    excess[c.first] += difference
-    excess[c.second] -= difference
-  }
-
-  if not excess.all(score => score.abs() < 1e-11) { panic("an expected score isn't the real one") }
+  check_expected_scores(ranking, results, tolerance: 1e-11)
   took
 }
 

@@ -1,6 +1,7 @@
 #!/bin/sh
 # Fits the results of sorting 3,000 items by a judge who is wrong 1 time in 100, plus one win of the
-# worst over the best. They're the ones in REVIEWS.md, so they come from Python's sort.
+# worst over the best. These very results once took minutes to fit, and it takes Python's own sort to
+# make them.
 set -eu
 if ! python3 -c 'import sys; sys.exit(sys.version_info[:2] != (3, 11))'; then
   echo "only Python 3.11 is known to give these results" > "$SKIP_FILE"
@@ -24,6 +25,6 @@ sorted(rng.sample(range(size), size), key=functools.cmp_to_key(judge))
 print(size - 1, 0)
 END
 
-stet build bench/review_sort.stet -o "$scratch/check"
+stet build tests/sorting/from_python.stet -o "$scratch/check"
 cd "$scratch"
 ./check

@@ -4,5 +4,5 @@ set -eu
 scratch=$(mktemp -d)
 trap 'rm -rf "$scratch"' EXIT
 
-stet build bench/sorts.stet -o "$scratch/sorts"
+stet build tests/sorting/drawn.stet -o "$scratch/sorts"
 "$scratch/sorts"
