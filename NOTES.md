@@ -27,18 +27,13 @@ None.
 13. If A is better when B is the control, B is worse when A is the control.
 
 ## Other rules
-- A comparison with a count of 0 names its items, and doesn't link them.
 - An item that's alone is a tier of one, so a `max_tier_size` of 0 refuses any input that has an item.
 - Pools are listed as they first appear in the input. So are tiers of one level, and items of one rank.
 - Strengths within 1e-9 of each other share a rank, as does a run of such strengths. The ranks after
   them are skipped, as in 1, 1, 3.
 - A win over a lower tier counts in the tallies, and not in any strength or the order advantage.
 - If I ask for halves and there's a tie with a count over 0, `ties` is `:halves_as_asked`. That isn't a
-  concern, even if the results would have forced halves.
-- An order advantage that the results don't determine is left out, and reported. So a lead that only
-  comes from going first can look real in a table or from `lead`. Only a verdict is checked for that.
-- All the pools share one order advantage and one tie term, so one pool can change another's ranking.
-  Fit pools separately if they shouldn't.
+  concern, even if the results would have forced halves. With no such tie, it's `:no_ties`.
 - If the results would limit either the order advantage or the tie term but not both at once, the
   order advantage is kept, and ties count as halves.
 - If no order advantage was fitted, `predict` gives the same chances whichever item comes first.
@@ -48,16 +43,33 @@ None.
 - A barely known item doesn't inflate the errors that `lead` gives for other pairs.
 - The search stops where the likelihood is flat to 13 decimal places, which can be short of the peak.
   So one more loss can move a lead with an error over 10,000 either way.
-- If several items share a tier's largest error, its `:barely_known` concern leads to any of them.
-  Those concerns come in the order of the tiers, and only poor fits follow them.
-- A pair's gap divided by √n counts as 2.5 if it's within 1e-9 of that, so that rounding raises no
-  concern for three items that each beat the next 25 times.
+- The `:barely_known` concerns come after all others but the poor fits, and each kind is in the order of
+  the tiers. If several items share a tier's largest error, its concern leads to any of them.
+- A pair's score is one item's wins plus half its ties, in either order. A tier's worst pair has the
+  largest gap from the expected score, divided by √n. That counts as 2.5 if it's within 1e-9 of it, so
+  that rounding raises no concern for three items that each beat the next 25 times.
 - Surprises are listed one for each comparison, by the chance of its outcome happening once. Equal
   chances keep the input's order, and a run of chances that are each within one part in a billion of
   the next counts as equal. A chance that's too small for a float is given as 0, and is still listed
-  in its right place. Wins over a lower tier, and ties that count as halves, are left out.
-- Links go by an item's real results, and don't count earlier suggestions among them.
-- Among items that share a rank, a join first chooses the one from outside the main tier. If that has
-  no partner, another of its rank isn't tried.
-- The suggestions' open choices are drawn from the results, and never from what the items are called.
-  So two inputs that differ only in their items' names get the same list, under those names.
+  in its right place. Wins over a lower tier are left out.
+- There's no prediction, lead or list against a control for an item that the input doesn't name.
+- In one of the order check's chains, no step starts from the item that went first, and in the other,
+  none starts from the item that went second. A result with no order serves for both.
+
+### Suggestions
+- An item is free while it's available and can appear again. An unavailable item's past results still
+  count, and one that the ranking doesn't have is ignored. Results are numbered by their counts.
+- A link pairs the free item with the most results with the free item with the most among those that no
+  chain of results and earlier suggestions links it to. That repeats while it can.
+- Each tier that a chain puts above or below its pool's main tier gets one join, in the ranking's order.
+  The main tier is the largest, or the first listed among equals. A tier above it offers its lowest
+  ranked free item, whose partner is the highest ranked of the main tier's free items that it has met
+  fewer than twice. For a tier below, the ends are swapped.
+- If the item that a tier offers has no partner, another of its rank isn't tried. The tier gets no join
+  in this list, and its items stay free.
+- Among the free items that it has met least, a fill takes the partner with the fewest results. Only
+  fills count earlier suggestions as results.
+- The item with the smaller balance goes first. That's its times first less its times second, over the
+  ordered results and earlier suggestions.
+- Open choices are drawn from the results, and never from what the items are called. So two inputs that
+  differ only in their items' names get the same list, under those names.
