@@ -30,7 +30,6 @@ fn Numbered.new(input: [Comparison<Item>]) -> Numbered<Item> {
 fn Numbered.check_tier_sizes(self, limit: Size) fails Problem {
   largest = @links.largest_tier_size()
   proof {
-    tier_sizes_follow_chains(@items, @links, @input, limit)
     tier_sizes_follow_chains(@items, @links, @input, largest - 1)
     tier_sizes_follow_chains(@items, @links, @input, largest)
   }

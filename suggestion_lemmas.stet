@@ -26,8 +26,6 @@ proof fn appearances_follow_numbers<Item: Key + Copy + Owned>(
   claim every item: Item {
     listed.count(s => s.has(item))
       == if ranking.items.position(item) is some(number) { round.appearances[number] } else { 0 }
-  } by {
-    counts_agree(listed, item, round.pairs, ranking.items.position(item) else -1)
   }
 }
 
@@ -62,20 +60,5 @@ proof fn free_items_are_paired<Item: Key + Copy + Owned>(
     prove round.pairs.any(pair => pair.has(one) and pair.has(other))
     at = round.pairs.find_where(pair => pair.has(one) and pair.has(other)) else 0
     prove listed[at].has(a) and listed[at].has(b)
-  }
-}
-
-proof fn counts_agree<Item: Key + Copy + Owned>(
-  listed: [Suggestion<Item>],
-  item: Item,
-  pairs: [rounds.Pair],
-  number: Int,
-) {
-  require listed.size == pairs.size, every at, s in listed { s.has(item) == pairs[at].has(number) }
-  decreases listed.size
-  claim listed.count(s => s.has(item)) == pairs.count(pair => pair.has(number))
-
-  if listed.size > 0 {
-    counts_agree(listed[..listed.size - 1], item, pairs[..pairs.size - 1], number)
   }
 }
