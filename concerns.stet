@@ -134,6 +134,7 @@ fn Tier.least_known_row<Item: Owned>(self) -> Int? {
 
 // The rows of the tier's worst pair, in order, if that pair fits badly.
 fn Ranking.worst_fitting_rows(self, pool_at: Int, tier_at: Int) -> (Int, Int)? {
+  if @misfits.is_empty() { return none }  // This is usual, and saves a lookup for each tier.
   misfit = try @misfits.get(@links.pools[pool_at][tier_at])
   standings = @pools[pool_at].tiers[tier_at].standings
   (one, other) = (@row_in(standings, misfit.one), @row_in(standings, misfit.other))
